@@ -92,8 +92,7 @@ pub fn Hole.vertical_at(self, depth: Int) -> F64 {
   leg.vertical_after(leg.length_to(depth))
 }
 
-// A "level" is a centimetre of rock, named by the vertical depth of its top. Returns the one that
-// the centimetre of hole at this measured depth is in.
+// Returns the centimetre of rock that the centimetre of hole at this measured depth is in.
 pub fn Hole.level_at(self, depth: Int) -> Int {
   @vertical_at(depth).floor().to_int() else panic("a hole is no deeper than it's long")
 }

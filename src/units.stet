@@ -20,3 +20,25 @@ pub fn metres(depth: Depth) -> Text { "{depth / 100}.{(depth % 100).zero_pad(2)}
 
 expect metres(0) == "0.00"
 expect metres(1205) == "12.05"
+
+// The levels from `top` down to, but not including, `bottom`. A level is a centimetre of rock,
+// named by the vertical depth of its top.
+pub data Band { top: Int, bottom: Int }
+
+// No hole reaches the bottom of this.
+pub const underground = Band { top: 0, bottom: max_depth + 1 }
+
+pub fn Band.has(self, level: Int) -> Bool { @top <= level < @bottom }
+
+pub fn Band.overlap(self, other: Band) -> Band {
+  Band { top: max(@top, other.top), bottom: min(@bottom, other.bottom) }
+}
+
+// Cuts the band at a vertical depth, and returns the part on the same side as `level`.
+pub fn Band.cut_at(self, depth: Int, level: Int) -> Band {
+  if depth <= level {
+    Band { top: max(@top, depth), bottom: @bottom }
+  } else {
+    Band { top: @top, bottom: min(@bottom, depth) }
+  }
+}

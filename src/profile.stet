@@ -1,0 +1,77 @@
+// A quantity that's given at some vertical depths, and changes evenly between them. Two readings at
+// one depth make a step, as at the top of a sealed layer.
+import ./stress { GroundStress }
+import ./units { Band, Depth, underground }
+
+pub data Reading<T> { depth: Depth, value: T }
+
+// The reading at `index` is above the one before it, or is the third at its depth.
+pub data OutOfOrder { index: Int }
+
+pub type Profile<T> { readings: List<Reading<T>> }
+
+pub fn Profile.new<T>(take readings: List<Reading<T>>) -> Profile<T> {
+  for index in 1..readings.size {
+    depth = readings[index].depth
+    if depth < readings[index - 1].depth or (index >= 2 and depth == readings[index - 2].depth) {
+      fail OutOfOrder { index }
+    }
+  }
+
+  Profile { readings }
+}
+
+// The readings on either side of some level.
+pub data Span<T> { above: Reading<T>, below: Reading<T> }
+
+// Returns none above the first reading and below the last.
+pub fn Profile.span_at<T: Copy>(self, level: Int) -> Span<T>? {
+  claim if result is some(span) { span.above.depth <= level < span.below.depth }
+
+  next = @first_below(level)
+  Span { above: try @readings.get(next - 1), below: try @readings.get(next) }
+}
+
+// Returns the levels that are between the same readings as this one.
+pub fn Profile.band_at<T>(self, level: Int) -> Band {
+  next = @first_below(level)
+  Band {
+    top: @readings.get(next - 1)?.depth else underground.top,
+    bottom: @readings.get(next)?.depth else underground.bottom,
+  }
+}
+
+fn Profile.first_below<T>(self, level: Int) -> Int {
+  @readings.partition_point(reading => reading.depth <= level)
+}
+
+fn Span.thickness<T>(self) -> F64 { F64(@below.depth - @above.depth) }
+
+// Returns the value at a vertical depth, given its values at the span's two ends.
+fn Span.blend<T>(self, above: F64, below: F64, vertical: F64) -> F64 {
+  above + (below - above) * (vertical - F64(@above.depth)) / @thickness()
+}
+
+pub fn pressure_at(span: Span<F64>, vertical: F64) -> F64 {
+  span.blend(span.above.value, span.below.value, vertical)
+}
+
+pub fn stress_at(span: Span<GroundStress>, vertical: F64) -> GroundStress {
+  (above, below) = (span.above.value, span.below.value)
+  GroundStress {
+    vertical: span.blend(above.vertical, below.vertical, vertical),
+    max_horizontal: span.blend(above.max_horizontal, below.max_horizontal, vertical),
+    min_horizontal: span.blend(above.min_horizontal, below.min_horizontal, vertical),
+    azimuth: span.blend(above.azimuth, above.azimuth + twist(span), vertical),
+  }
+}
+
+// Returns how fast the horizontal stresses turn, in radians for each centimetre.
+pub fn twist_rate(span: Span<GroundStress>) -> F64 {
+  twist(span).abs().to_radians() / span.thickness()
+}
+
+// A stress is the same after half a turn, so from 170 degrees to 10 is a turn of 20.
+fn twist(span: Span<GroundStress>) -> F64 {
+  (span.below.value.azimuth - span.above.value.azimuth + 90.0).floor_mod(180.0) - 90.0
+}
