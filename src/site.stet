@@ -1,0 +1,86 @@
+// All that's known of the hole and the ground, and the densities that suit one centimetre of it.
+import ./cores { CoreTest, Layer }
+import ./hole { Hole }
+import ./profile { Profile }
+import ./stress { GroundStress }
+import ./units { Depth }
+import ./wall
+import ./window { Cause, Failure, Limit, Window }
+
+pub data Site {
+  hole: Hole,
+  tests: List<CoreTest>,
+  stresses: Profile<GroundStress>,
+  water: Profile<F64>,
+}
+
+// The limit is the density of mercury, in kg/m3.
+pub type Density = Int where 0 <= it <= 13_500
+
+pub data Settings {
+  margin: Density,    // How far a range stays from each failure.
+  heaviest: Density,  // The heaviest fluid that can be mixed.
+  is_jointed: Bool,   // Whether the rock already has cracks.
+}
+
+pub type Problem = above_ground | no_stresses | no_water
+
+// The hole can't be judged at this measured depth.
+pub data Unjudged { depth: Depth, level: Int, problem: Problem }
+
+// Returns the densities that nothing known rules out, for the centimetre at a measured depth, which
+// is in `layer`. If the layer has no test, that doesn't make them safe.
+pub fn Site.window_at(self, depth: Depth, layer: Layer, settings: Settings) -> Window {
+  column = Column { depth, height: @hole.vertical_at(depth), margin: settings.margin }
+  level = @hole.level_at(depth)
+  if column.height <= 0.0 { fail Unjudged { depth, level, problem: :above_ground } }
+  ground = @stresses.span_at(level).map(span => profile.stress_at(span, column.height))
+  water = @water.span_at(level).map(span => profile.pressure_at(span, column.height))
+
+  var window = Window.of_fluids(settings.heaviest)
+  if water is some(pressure) { window = window.above(column.at_least(pressure, :water)) }
+  if settings.is_jointed and ground is some(stress) {
+    window = window.below(column.at_most(min(stress.vertical, stress.min_horizontal), :joints))
+  }
+
+  if layer.tests.is_empty() { return window }
+  ground_stress = ground else fail Unjudged { depth, level, problem: :no_stresses }
+  water_pressure = water else fail Unjudged { depth, level, problem: :no_water }
+  hole_stress = ground_stress.onto_hole(@hole.direction_at(depth))
+  for core in layer.tests {
+    pressures = wall.failure_pressures(hole_stress, water_pressure, core.strength)
+    window = window.above(column.at_least(pressures.collapse, :collapse))
+      .below(column.at_most(pressures.shear, :shear))
+      .below(column.at_most(pressures.fracture, :fracture))
+  }
+
+  window
+}
+
+// The still fluid that fills the hole above a measured depth. Its height is in centimetres.
+data Column { depth: Depth, height: F64, margin: Density }
+
+// Both limits are rounded toward the safe side.
+fn Column.at_least(self, pressure: F64, cause: Cause) -> Limit {
+  density = whole(@density_for(pressure).ceil()) + @margin
+  Limit { density, cause, failure: Failure { pressure, depth: @depth } }
+}
+
+fn Column.at_most(self, pressure: F64, cause: Cause) -> Limit {
+  density = whole(@density_for(pressure).floor()) - @margin
+  Limit { density, cause, failure: Failure { pressure, depth: @depth } }
+}
+
+const gravity = 9.80665
+
+fn Column.density_for(self, megapascals: F64) -> F64 {
+  megapascals * 1e6 / (gravity * @height / 100.0)
+}
+
+// The pressure is infinite for a wall that always fails, and its density is huge near the surface.
+// Every density this far beyond any fluid's has the same effect.
+fn whole(density: F64) -> Int {
+  require not density.is_nan()
+
+  density.to_int_clamped(-1_000_000_000, 1_000_000_000)
+}

@@ -1,0 +1,49 @@
+// A range of fluid densities, and what limits it at each end. Densities are whole kg/m3.
+import ./units { Depth }
+
+pub table Cause | label: Str {
+  empty_hole    | "empty hole"
+  water         | "water inflow"
+  collapse      | "collapse"
+  fracture      | "fracture"
+  shear         | "shear by the fluid"
+  joints        | "joints opening"
+  heaviest      | "heaviest fluid"
+}
+
+// A fluid pressure in MPa, and the measured depth at which it applies.
+pub data Failure { pressure: F64, depth: Depth }
+
+// `failure` is none if the limit is the fluid's own, and doesn't come from the ground.
+pub data Limit { density: Int, cause: Cause, failure: Failure? = none }
+
+// Both ends are included. It's empty if the low limit is above the high one.
+pub data Window { low: Limit, high: Limit }
+
+pub fn Window.of_fluids(heaviest: Int) -> Window {
+  Window {
+    low: Limit { density: 0, cause: :empty_hole },
+    high: Limit { density: heaviest, cause: :heaviest },
+  }
+}
+
+pub fn Window.has(self, density: Int) -> Bool { @low.density <= density <= @high.density }
+
+pub fn Window.is_empty(self) -> Bool { @low.density > @high.density }
+
+// Where two limits tie, this keeps the other window's.
+pub fn Window.overlap(self, other: Window) -> Window {
+  claim every density: Int {
+    result.has(density) == (@has(density) and other.has(density))
+  }
+
+  @above(other.low).below(other.high)
+}
+
+pub fn Window.above(self, limit: Limit) -> Window {
+  if limit.density >= @low.density { Window { ..self, low: limit } } else { self }
+}
+
+pub fn Window.below(self, limit: Limit) -> Window {
+  if limit.density <= @high.density { Window { ..self, high: limit } } else { self }
+}
