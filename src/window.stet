@@ -47,3 +47,8 @@ pub fn Window.above(self, limit: Limit) -> Window {
 pub fn Window.below(self, limit: Limit) -> Window {
   if limit.density <= @high.density { Window { ..self, high: limit } } else { self }
 }
+
+// Two parts of the hole can be reported as one if some density suits both, or none suits either.
+pub fn Window.can_join(self, other: Window) -> Bool {
+  (@is_empty() and other.is_empty()) or not @overlap(other).is_empty()
+}

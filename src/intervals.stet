@@ -1,0 +1,105 @@
+// Divides the hole into intervals, and finds the range of densities for each.
+import ./cores { Layer, is_tested }
+import ./profile
+import ./site { Settings, Site }
+import ./units { Band, Depth }
+import ./window { Window }
+
+// The hole from the measured depth `top` down to `bottom`, which stays in one layer.
+pub data Interval { top: Depth, bottom: Depth, layer: Band, is_tested: Bool, window: Window }
+
+pub type Status = safe | unknown | unsafe
+
+pub fn Interval.status(self) -> Status {
+  claim (result == :unknown) == not @is_tested
+  claim (result == :safe) == (@is_tested and @window.low.density <= @window.high.density)
+
+  if not @is_tested { :unknown } else if @window.is_empty() { :unsafe } else { :safe }
+}
+
+// The longest that an interval may be, in metres.
+pub type Step = Int where 1 <= it <= 100_000
+
+pub spec fn covers_exactly(intervals: [Interval], depth: Int) -> Bool {
+  if intervals.size == 0 { return depth == 0 }
+  intervals[0].top == 0
+    and intervals[intervals.size - 1].bottom == depth
+    and every interval in intervals { interval.top < interval.bottom }
+    and every i in 1..intervals.size { intervals[i].top == intervals[i - 1].bottom }
+}
+
+// An interval is marked as tested if every centimetre of it has a test, and otherwise none has.
+pub spec fn is_marked_truly(site: Site, interval: Interval) -> Bool {
+  every depth in interval.top..interval.bottom {
+    interval.is_tested == is_tested(site.tests, site.hole.level_at(depth))
+  }
+}
+
+// Intervals end at each layer's edge, at each multiple of `step`, and where the range runs out.
+pub fn assess(site: Site, settings: Settings, step: Step) -> List<Interval> {
+  claim if succeeds { covers_exactly(result, site.hole.planned_depth) }
+  claim if succeeds {
+    every interval in result { is_marked_truly(site, interval) }
+  }
+
+  var intervals = List<Interval>(), top: Depth = 0
+  while top < site.hole.planned_depth {
+    invariant covers_exactly(intervals, top)
+    invariant every interval in intervals { is_marked_truly(site, interval) }
+
+    stretch = assess_stretch(site, top, settings)
+    add(edit intervals, stretch, step)
+    top = stretch.bottom
+  }
+
+  intervals
+}
+
+fn add(edit intervals: List<Interval>, stretch: Interval, step: Step) {
+  if edit intervals.last() is some(last) and can_extend(last, stretch, step) {
+    last.bottom = stretch.bottom
+    last.window = last.window.overlap(stretch.window)
+  } else {
+    intervals.push(stretch)
+  }
+}
+
+fn can_extend(last: Interval, stretch: Interval, step: Step) -> Bool {
+  stretch.top % (step * 100) != 0
+    and stretch.layer == last.layer
+    and stretch.is_tested == last.is_tested
+    and last.window.can_join(stretch.window)
+}
+
+// A stretch is short enough to be judged by its first and last centimetres. If nothing turns,
+// that's exact: the stresses and the fluid's pressure all change linearly along it, and the
+// stresses that rock withstands are a convex set. So a stretch ends at each reading and station,
+// and turns little.
+fn assess_stretch(site: Site, top: Depth, settings: Settings) -> Interval {
+  proved require top < site.hole.planned_depth
+  claim if succeeds { top == result.top < result.bottom <= site.hole.planned_depth }
+  claim if succeeds { is_marked_truly(site, result) }
+
+  level = site.hole.level_at(top)
+  layer = cores.layer_at(site.tests, level)
+  first = site.window_at(top, layer, settings)
+
+  band = layer.band.overlap(site.stresses.band_at(level)).overlap(site.water.band_at(level))
+  limit = min(top + longest_stretch(site, top, level), site.hole.planned_depth)
+  var bottom = top + 1
+  while bottom < limit and band.has(site.hole.level_at(bottom)) { bottom += 1 }
+
+  window = first.overlap(site.window_at(bottom - 1, layer, settings))
+  Interval { top, bottom, layer: layer.band, is_tested: not layer.tests.is_empty(), window }
+}
+
+// How far the hole may turn relative to the stresses in one stretch, in radians.
+const max_turn = 0.002
+
+fn longest_stretch(site: Site, top: Depth, level: Int) -> Int {
+  leg = site.hole.leg_at(top)
+  to_next_metre = 100 - top % 100
+  turn_rate =
+    leg.curvature + (site.stresses.span_at(level).map(span => profile.twist_rate(span)) else 0.0)
+  min((max_turn / turn_rate).to_int_clamped(1, to_next_metre), leg.bottom - top)
+}

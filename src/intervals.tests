@@ -1,0 +1,55 @@
+import ./hole { Hole, Station }
+import ./samples { core, no_margin, upright_site, water }
+
+fn outline(site: Site, step: Step = 1000) -> Text {
+  assess(site, no_margin, step)
+    .map(part => "{part.top}-{part.bottom} {part.status().name}")
+    .join(", ")
+}
+
+test "intervals end at each layer, each step and the planned depth" {
+  site = upright_site(2507, [core(350, 1200, 30.0), core(1200, 1900, 60.0)])
+  expect outline(site, step: 10)
+    == "0-350 unknown, 350-1000 safe, 1000-1200 safe, 1200-1900 safe, 1900-2000 unknown, 2000-2507 unknown"
+}
+
+test "a gap of one centimetre between tests is unknown" {
+  site = upright_site(1000, [core(0, 555, 30.0), core(556, 1000, 30.0)])
+  expect outline(site) == "0-555 safe, 555-556 unknown, 556-1000 safe"
+}
+
+test "a slanted hole meets a layer farther along" {
+  top = Station { depth: 0, inclination: 60.0, azimuth: 90.0 }
+  site = Site {
+    ..upright_site(1, [core(100, 300, 30.0)]),
+    hole: Hole([top, Station { ..top, depth: 1000 }]),
+  }
+
+  expect outline(site) == "0-200 unknown, 200-600 safe, 600-1000 unknown"
+}
+
+test "a hole that dips into untested rock and rises again between two stations" {
+  // The arc's radius is 100 m / (120 degrees) = 47.746 m. It's 40 m down after asin(40 / 47.746),
+  // or 47.42 m, and again 47.42 m short of a half circle, which is 150 m.
+  top = Station { depth: 0, inclination: 0.0, azimuth: 0.0 }
+  hole = Hole([top, Station { depth: 12_500, inclination: 150.0, azimuth: 0.0 }])
+  expect outline(Site { ..upright_site(1, [core(0, 4000, 30.0)]), hole })
+    == "0-4742 safe, 4742-10258 unknown, 10258-12500 safe"
+}
+
+test "a thin peak of water pressure between two whole metres is found" {
+  peaked =
+    water([(0, 0.0), (10_040, 1.0), (10_042, 1.4), (10_044, 1.4), (10_046, 1.0), (20_000, 2.0)])
+  site = Site { ..upright_site(20_000, [core(0, 20_000, 60.0)]), water: peaked }
+  expect assess(site, no_margin, 1000).map(part => part.window.low.density) == [1422]
+}
+
+test "an interval ends where its range runs out" {
+  // Below 100 m, the water needs more than the heaviest fluid.
+  site = Site {
+    ..upright_site(20_000, [core(0, 15_000, 60.0)]),
+    water: water([(0, 0.0), (10_000, 1.0), (10_000, 5.0), (20_000, 6.0)]),
+  }
+
+  expect outline(site) == "0-10000 safe, 10000-15000 unsafe, 15000-20000 unknown"
+}
