@@ -1,0 +1,84 @@
+// Groups the intervals into sections that can each be drilled with one fluid. A section is lined
+// with steel before the next one is drilled, so its limits no longer apply.
+import ./intervals { Interval, Status }
+import ./units { Depth }
+import ./window { Window }
+
+pub type Section { pub readonly intervals: List<Interval>, pub readonly window: Window }
+  claim @intervals.size > 0
+  // The window is exactly the densities that suit every interval.
+  claim every interval in @intervals {
+    interval.window.low.density <= @window.low.density
+      and @window.high.density <= interval.window.high.density
+  }
+  claim any interval in @intervals { interval.window.low.density == @window.low.density }
+  claim any interval in @intervals { interval.window.high.density == @window.high.density }
+  // An interval that could be drilled is never put in a section that can't.
+  claim if @window.is_empty() {
+    every interval in @intervals { interval.window.is_empty() }
+  }
+
+// Each section goes as deep as it can, which takes the fewest linings.
+pub fn plan(intervals: [Interval]) -> List<Section> {
+  // Each interval is in one section, in order, and no density suits both sides of a lining.
+  claim identical(result.flat_map(section => section.intervals), intervals)
+  claim every i in 1..result.size {
+    every density: Int {
+      not (result[i - 1].suits(density) and result[i].suits(density))
+    }
+  }
+
+  var sections = List<Section>()
+  for at, interval in intervals {
+    invariant identical(sections.flat_map(section => section.intervals), intervals[..at])
+
+    if edit sections.last() is some(last) and last.window.can_join(interval.window) {
+      last.extend(interval)
+    } else {
+      sections.push(Section { intervals: [interval], window: interval.window })
+    }
+  }
+
+  sections
+}
+
+fn Section.extend(edit self, interval: Interval) {
+  proved require @window.can_join(interval.window)
+
+  @intervals.push(interval)
+  @window = @window.overlap(interval.window)
+}
+
+pub spec fn Section.suits(self, density: Int) -> Bool {
+  every interval in @intervals {
+    interval.window.low.density <= density <= interval.window.high.density
+  }
+}
+
+const water_density = 1000
+
+// Returns the density in the window that's nearest to plain water's, since a heavier fluid costs
+// more and drills more slowly. A section with no test at all gets no recommendation.
+pub fn Section.recommended(self) -> Int? {
+  claim if result is some(density) { @suits(density) }
+  claim (result is not none) == any interval in @intervals { interval.status() == :safe }
+
+  if @window.is_empty() or not @intervals.any(interval => interval.is_tested) { return none }
+  water_density.clamp(@window.low.density, @window.high.density)
+}
+
+pub fn Section.status(self) -> Status {
+  claim (result == :safe) == every interval in @intervals { interval.status() == :safe }
+
+  if @window.is_empty() {
+    :unsafe
+  } else if @intervals.all(interval => interval.is_tested) {
+    :safe
+  } else {
+    :unknown
+  }
+}
+
+pub fn Section.top(self) -> Depth { @intervals[0].top }
+
+pub fn Section.bottom(self) -> Depth { @intervals[@intervals.size - 1].bottom }

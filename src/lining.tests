@@ -1,0 +1,71 @@
+import ./units { underground }
+import ./window { Limit }
+
+fn interval(low: Int, high: Int, is_tested: Bool = true) -> Interval {
+  window = Window {
+    low: Limit { density: low, cause: :water },
+    high: Limit { density: high, cause: :fracture },
+  }
+
+  Interval { top: 0, bottom: 1, layer: underground, is_tested, window }
+}
+
+fn outline(intervals: [Interval]) -> Text {
+  plan(intervals)
+    .map(section => {
+      density = section.recommended().map(density => "{density}") else "-"
+      "{section.intervals.size} {section.status().name} {density}"
+    })
+    .join(", ")
+}
+
+test "ranges that share one density need no lining, and those that just miss do" {
+  expect outline([interval(1100, 1400), interval(1400, 1900)]) == "2 safe 1400"
+  expect outline([interval(1100, 1400), interval(1401, 1900)]) == "1 safe 1100, 1 safe 1401"
+}
+
+test "intervals that aren't neighbours can conflict" {
+  expect outline([interval(1100, 1300), interval(1200, 1800), interval(1500, 1900)])
+    == "2 safe 1200, 1 safe 1500"
+}
+
+test "the recommended density is as near to water as the range allows" {
+  expect outline([interval(30, 1900)]) == "1 safe 1000"
+  expect outline([interval(500, 900)]) == "1 safe 900"
+}
+
+test "untested rock makes its section unknown, and doesn't hide a conflict across it" {
+  untested = interval(1030, 2500, is_tested: false)
+  expect outline([untested]) == "1 unknown -"
+  expect outline([interval(1100, 1300), untested, interval(1500, 1900)])
+    == "2 unknown 1100, 1 safe 1500"
+}
+
+test "water in untested rock raises the density, or takes a lining" {
+  untested = interval(1600, 2500, is_tested: false)
+  expect outline([interval(1100, 1900), untested]) == "2 unknown 1600"
+  expect outline([interval(1100, 1300), untested]) == "1 safe 1100, 1 unknown -"
+}
+
+test "rock that no density holds is set apart" {
+  expect outline([interval(1100, 1900), interval(1500, 1400), interval(9, 8), interval(1200, 1900)])
+    == "1 safe 1100, 2 unsafe -, 1 safe 1200"
+}
+
+type Small = Int where 0 <= it <= 5
+
+test "no way of choosing densities changes fluid less often" (ends: List<(Small, Small)>) {
+  ranges = ends.map(((a, b)) => (min(a, b), max(a, b)))
+
+  // For each density, this is the fewest sections so far if the last has that density.
+  var fewest = List.filled(6, 1)
+  for (low, high) in ranges {
+    after_lining = (fewest.min() else panic("there are six")) + 1
+    for density, edit count in fewest {
+      count = if low <= density <= high { min(count, after_lining) } else { 1_000_000 }
+    }
+  }
+
+  expected = if ranges.is_empty() { 0 } else { fewest.min() else panic("there are six") }
+  expect plan(ranges.map(((low, high)) => interval(low, high))).size == expected
+}
