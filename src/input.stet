@@ -1,0 +1,124 @@
+// Reads the four CSV tables. Columns are found by name, and any others are ignored.
+import csv
+import ./cores { CoreTest }
+import ./hole { Hole, Station }
+import ./profile { Profile, Reading }
+import ./stress { GroundStress }
+import ./units { Azimuth, Inclination, Megapascals }
+import ./wall { FrictionAngle, PoissonRatio, Strength }
+
+pub data BadTable { message: Text }
+
+// Its units are the centimetres of a Depth.
+type Metres = Decimal(2) where 0 <= it <= 100_000, "must be from 0 to 100000 m"
+
+data CoreRow {
+  top_tvd_m: Metres,
+  bottom_tvd_m: Metres,
+  ucs_mpa: Megapascals,
+  tensile_mpa: Megapascals,
+  friction_deg: FrictionAngle,
+  poisson: PoissonRatio,
+} where top_tvd_m < bottom_tvd_m, "bottom_tvd_m must be deeper than top_tvd_m"
+
+CoreRow is csv.Csv
+
+pub fn read_cores(text: Str) -> List<CoreTest> {
+  read_table<CoreRow>(text).rows.map(row => CoreTest {
+    top: row.top_tvd_m.units,
+    bottom: row.bottom_tvd_m.units,
+    strength: Strength {
+      compressive: row.ucs_mpa,
+      tensile: row.tensile_mpa,
+      friction: row.friction_deg,
+      poisson: row.poisson,
+    },
+  })
+}
+
+data StressRow {
+  tvd_m: Metres,
+  vertical_mpa: Megapascals,
+  max_horizontal_mpa: Megapascals,
+  min_horizontal_mpa: Megapascals,
+  max_azimuth_deg: Azimuth,
+} where min_horizontal_mpa <= max_horizontal_mpa, "min_horizontal_mpa is above max_horizontal_mpa"
+
+StressRow is csv.Csv
+
+pub fn read_stresses(text: Str) -> Profile<GroundStress> {
+  read_table<StressRow>(text).profile(row => Reading {
+    depth: row.tvd_m.units,
+    value: GroundStress {
+      vertical: row.vertical_mpa,
+      max_horizontal: row.max_horizontal_mpa,
+      min_horizontal: row.min_horizontal_mpa,
+      azimuth: row.max_azimuth_deg,
+    },
+  })
+}
+
+data WaterRow { tvd_m: Metres, pressure_mpa: Megapascals }
+
+WaterRow is csv.Csv
+
+pub fn read_water(text: Str) -> Profile<F64> {
+  read_table<WaterRow>(text)
+    .profile(row => Reading { depth: row.tvd_m.units, value: F64(row.pressure_mpa) })
+}
+
+data PathRow { md_m: Metres, inclination_deg: Inclination, azimuth_deg: Azimuth }
+
+PathRow is csv.Csv
+
+pub fn read_path(text: Str) -> Hole {
+  path = read_table<PathRow>(text)
+  stations = path.rows.map(row => Station {
+    depth: row.md_m.units,
+    inclination: row.inclination_deg,
+    azimuth: row.azimuth_deg,
+  })
+
+  Hole(stations) catch e {
+    if e.problem is :too_few { fail BadTable { message: e.problem.message } }
+    fail path.bad_row(e.index, e.problem.message)
+  }
+}
+
+// `lines` has the line on which each row begins.
+data Table<Row> { rows: List<Row>, lines: List<Int> }
+
+fn read_table<Row: csv.Csv + Owned>(text: Str) -> Table<Row> {
+  var reader = csv.named_reader(text, ',') catch e { fail BadTable { message: "{e}" } }
+  reader.rename_columns(name => name.trim().lower_ascii()) catch e {
+    fail BadTable { message: "{e}" }
+  }
+
+  missing = csv.column_names<Row>().filter(name => not reader.names.has(name)).join(", ")
+  if not missing.is_empty() {
+    fail BadTable { message: "the first row has to name {missing}" }
+  }
+
+  var rows = List<Row>(), lines = List<Int>()
+  {
+    while reader.next() {
+      if reader.row.all(cell => cell.is_blank()) { continue }  // Spreadsheets export these.
+      rows.push(reader.decode<Row>(csv.RecordOptions { trim_cells: true }))
+      lines.push(reader.line)
+    }
+  } catch e {
+    fail BadTable { message: "{e}" }
+  }
+
+  Table { rows, lines }
+}
+
+fn Table.bad_row<Row>(self, index: Int, problem: Str) -> BadTable {
+  BadTable { message: "{problem}, on line {@lines[index]}" }
+}
+
+fn Table.profile<Row, T>(self, reading: fn(Row) -> Reading<T>) -> Profile<T> {
+  Profile.new(@rows.map(reading)) catch e {
+    fail @bad_row(e.index, "depths must increase, though one may be given twice to make a step")
+  }
+}

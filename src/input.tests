@@ -1,0 +1,56 @@
+const core_names = "top_tvd_m,bottom_tvd_m,ucs_mpa,tensile_mpa,friction_deg,poisson\n"
+const stress_names = "tvd_m,vertical_mpa,max_horizontal_mpa,min_horizontal_mpa,max_azimuth_deg\n"
+const path_names = "md_m,inclination_deg,azimuth_deg\n"
+
+fn refusal<T>(read: fn() -> T fails BadTable) -> Text {
+  _ = read() catch e { return e.message }
+  "accepted"
+}
+
+test "columns are found by name, as a spreadsheet writes them" {
+  text = "Rock, Poisson,UCS_MPa,tensile_mpa,friction_deg,top_tvd_m,bottom_tvd_m\r\n"
+    + "\"shale, grey\", 0.3,25,2,22,10.5,20.250\r\n,,,,,,\r\n"
+  strength = Strength { compressive: 25.0, tensile: 2.0, friction: 22.0, poisson: 0.3 }
+  expect read_cores(text) == [CoreTest { top: 1050, bottom: 2025, strength }]
+  expect read_cores(core_names).is_empty()
+}
+
+test "each column of the stresses goes to its place" {
+  span = read_stresses(stress_names + "0,0,0,0,0\n10,4,3,2,70\n").span_at(0)
+  stress = GroundStress { vertical: 4.0, max_horizontal: 3.0, min_horizontal: 2.0, azimuth: 70.0 }
+  expect span?.below == Reading { depth: 1000, value: stress }
+}
+
+fn core_refusal(row: Str) -> Text { refusal(() => read_cores(core_names + row)) }
+
+test "a bad value is refused with its line" {
+  expect core_refusal("0,1,{each("-5", "NaN", "inf", "3e7")},1,30,0.2")
+    == "ucs_mpa: must be from 0 to 10000 MPa, on line 2"
+  expect core_refusal("0,1,,1,30,0.2") == "ucs_mpa: is empty, but must be a number, on line 2"
+  expect core_refusal("0,1,5,1,90,0.2") == "friction_deg: must be from 0 to 80 degrees, on line 2"
+  expect core_refusal("0,1,5,1,30,0.6") == "poisson: must be from 0 to 0.5, on line 2"
+  expect core_refusal("0,1.005,5,1,30,0.2")
+    == "bottom_tvd_m: must be a number with at most 2 decimal places, on line 2"
+  expect core_refusal("0,100000.01,5,1,30,0.2")
+    == "bottom_tvd_m: must be from 0 to 100000 m, on line 2"
+}
+
+test "a row that contradicts itself or the first row is refused" {
+  expect core_refusal("1,1,5,1,30,0.2") == "bottom_tvd_m must be deeper than top_tvd_m, on line 2"
+  expect core_refusal("0,1,5") == "a row has a different number of cells than the header, on line 2"
+  expect refusal(() => read_stresses(stress_names + "10,4,2,3,70"))
+    == "min_horizontal_mpa is above max_horizontal_mpa, on line 2"
+}
+
+test "a table needs its columns, even if it has no rows" {
+  expect refusal(() => read_water("tvd_m,psi\n")) == "the first row has to name pressure_mpa"
+  expect refusal(() => read_water("")) == "the first row has to name tvd_m, pressure_mpa"
+}
+
+test "rows that don't fit together are refused" {
+  expect refusal(() => read_water("tvd_m,pressure_mpa\n5,1\n\n4,1\n"))
+    == "depths must increase, though one may be given twice to make a step, on line 4"
+  expect refusal(() => read_path(path_names + "0,0,0\n9,0,0\n9,5,0\n"))
+    == "each station must be farther along the hole than the one before, on line 4"
+  expect refusal(() => read_path(path_names)) == "the path needs at least two stations"
+}
