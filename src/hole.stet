@@ -96,3 +96,9 @@ pub fn Hole.vertical_at(self, depth: Int) -> F64 {
 pub fn Hole.level_at(self, depth: Int) -> Int {
   @vertical_at(depth).floor().to_int() else panic("a hole is no deeper than it's long")
 }
+
+// Returns the vertical depth at exactly this measured depth, which may be the planned one.
+pub fn Hole.vertical_at_edge(self, depth: Depth) -> F64 {
+  leg = @leg_at(min(depth, @planned_depth - 1))
+  leg.vertical_after(F64(depth - leg.top))
+}

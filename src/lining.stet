@@ -82,3 +82,13 @@ pub fn Section.status(self) -> Status {
 pub fn Section.top(self) -> Depth { @intervals[0].top }
 
 pub fn Section.bottom(self) -> Depth { @intervals[@intervals.size - 1].bottom }
+
+// The hole as a whole is only as good as its worst section.
+pub fn overall_status(sections: [Section]) -> Status {
+  claim (result == :safe) == every section in sections {
+    every interval in section.intervals { interval.status() == :safe }
+  }
+
+  if sections.any(section => section.status() == :unsafe) { return :unsafe }
+  if sections.any(section => section.status() == :unknown) { :unknown } else { :safe }
+}

@@ -52,3 +52,8 @@ pub fn Window.below(self, limit: Limit) -> Window {
 pub fn Window.can_join(self, other: Window) -> Bool {
   (@is_empty() and other.is_empty()) or not @overlap(other).is_empty()
 }
+
+// Returns true if the wall fails in this way whatever the fluid's pressure.
+pub fn Limit.is_unavoidable(self) -> Bool {
+  @failure is some(failure) and not failure.pressure.is_finite()
+}

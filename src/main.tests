@@ -1,0 +1,136 @@
+// These tests run the real main on a simulated machine.
+import server/scenarios { CommandResult, run_command, write_file }
+
+const example_cores: [u8] = embed "../example/cores.csv"
+const example_stresses: [u8] = embed "../example/stresses.csv"
+const example_water: [u8] = embed "../example/water.csv"
+const example_path: [u8] = embed "../example/path.csv"
+const example_report: [u8] = embed "../example/report.txt"
+
+const tables = "--cores c --stresses s --water w --path p"
+const core_names = "top_tvd_m,bottom_tvd_m,ucs_mpa,tensile_mpa,friction_deg,poisson\n"
+const stress_names = "tvd_m,vertical_mpa,max_horizontal_mpa,min_horizontal_mpa,max_azimuth_deg\n"
+const path_names = "md_m,inclination_deg,azimuth_deg\n"
+
+// Starts with an upright hole in one rock, which at 2 km collapses at 27.5 MPa and cracks at 41.
+fn with_tool(scene: fn()) {
+  scenarios.run(main, autostart: false, () => {
+    write_file("c", core_names + "0,2000,30,1,30,0.25\n")
+    write_file("s", stress_names + "0,0,0,0,0\n2000,50,45,35,0\n")
+    write_file("w", "tvd_m,pressure_mpa\n0,0\n2000,20\n")
+    write_file("p", path_names + "0,0,0\n2000,0,0\n")
+    scene()
+  })
+}
+
+fn report_with(options: Str = "") -> Text {
+  result = run_command("{tables} --step 2000 {options}")
+  expect result.exit_code == 0 and result.stderr == ""
+  result.stdout
+}
+
+test "the example gives its report" with scenarios {
+  with_tool(() => {
+    write_file("c", example_cores)
+    write_file("s", example_stresses)
+    write_file("w", example_water)
+    write_file("p", example_path)
+    expect run_command("{tables} --step 500")
+      == CommandResult { stdout: example_report.utf8_lossy() }
+  })
+}
+
+test "a hole that's tested throughout is safe" with scenarios {
+  with_tool(() => {
+    expect report_with("--margin 0") == """
+      Depths are in metres along the hole. Densities are in kg/m3, with a margin of 0.
+
+      Section  From       To  To (vertical)  Status  Range      Lower limit         Upper limit
+            1  0.00  2000.00        2000.00  safe    1403-2090  collapse 27.50 MPa  fracture 41.00 MPa
+
+      Section 1, 0.00 to 2000.00 m: safe. Recommended density 1403.
+        It needs at least 1403 (collapse at 1999.99 m) and at most 2090 (fracture at 1999.99 m).
+
+      Verdict: safe, with 0 linings.
+
+      """
+  })
+}
+
+test "each option reaches the range" with scenarios {
+  with_tool(() => {
+    expect report_with().contains(" 1433-2060 ")
+    expect report_with("--heaviest 1900").contains(" 1433-1900 ")
+    expect report_with("--jointed").contains(" 1433-1754 ")
+  })
+}
+
+test "with no tests, nothing is called safe and nothing is recommended" with scenarios {
+  with_tool(() => {
+    write_file("c", core_names)
+    text = report_with()
+    expect not text.contains("safe") and not text.contains("Recommended")
+    expect text.contains("Verdict: unknown, since 2000.00 m has no strength test.")
+  })
+}
+
+test "rock that no pressure holds makes the hole unsafe" with scenarios {
+  with_tool(() => {
+    write_file("c", core_names + "0,2000,60,1,30,0.25\n1000,1010,0,0,0,0.25\n")
+    write_file("p", path_names + "0,45,0\n2000,45,0\n")
+    text = report_with()
+    expect text.contains("unsafe  none       collapse at any pressure")
+    expect text.contains("Steel lining to 1414.21 m: it sets apart rock that no density suits.")
+    expect text.contains("No pressure avoids collapse at 1428.35 m.")
+    expect text.ends_with("Verdict: unsafe. No density suits 14.15 m of the hole.\n")
+  })
+}
+
+test "a drained layer below a pressured one needs a lining" with scenarios {
+  with_tool(() => {
+    write_file("c", core_names + "0,1000,90,0,30,0.25\n1000,2000,200,0,30,0.25\n")
+    write_file("s", stress_names + "0,0,0,0,0\n1000,25,24,24,0\n1000,25,10,10,0\n2000,50,20,20,0\n")
+    write_file("w", "tvd_m,pressure_mpa\n0,0\n1000,17\n1000,5\n2000,10\n")
+    expect report_with("--margin 0").contains(
+      "Steel lining to 1000.00 m: the rock below takes at most 1529, and the rock above needs at least 1734."
+    )
+  })
+}
+
+fn expect_refusal(message: Str) {
+  expect run_command(tables) == CommandResult { exit_code: 2, stderr: "borehole: {message}\n" }
+}
+
+test "bad input is refused with its file, and no report" with scenarios {
+  with_tool(() => {
+    write_file("w", "tvd_m,pressure_mpa\n0,0\n1500,15\n")
+    expect_refusal(
+      "w: its depths don't cover the tested rock just below 1500.00 m vertical, which is 1500.00 m along the hole"
+    )
+    write_file("s", stress_names + "10,0,0,0,0\n2000,50,45,35,0\n")
+    expect_refusal(
+      "s: its depths don't cover the tested rock just below 0.00 m vertical, which is 0.00 m along the hole"
+    )
+    write_file("p", path_names + "0,100,0\n2000,0,0\n")
+    expect_refusal("p: the path isn't underground at 0.00 m along the hole")
+    write_file("c", core_names + "0,2000,30,1,30,25\n")
+    expect_refusal("c: poisson: must be from 0 to 0.5, on line 2")
+    expect run_command("--cores x --stresses s --water w --path p")
+      == CommandResult { exit_code: 2, stderr: "borehole: x: no such file or folder\n" }
+  })
+}
+
+test "a damaged table gives a report or a refusal" (which: u8, position: u16, byte: u8)
+    with scenarios {
+  with_tool(() => {
+    write_file("p", path_names + "0,0,0\n5,20,10\n9.5,85,0\n")
+    name = ["c", "s", "w", "p"][Int(which) % 4]
+    var bytes = scenarios.read_file_bytes(name) else panic("it was written")
+    index = bytes.size - 1 - Int(position) % min(bytes.size, 24)
+    bytes[index] = byte
+    write_file(name, bytes)
+    result = run_command(tables)
+    expect (result.exit_code == 0 and result.stdout.contains("Verdict"))
+      or (result.exit_code == 2 and result.stdout == "")
+  })
+}
