@@ -19,3 +19,20 @@
    interval or on any side of the hole, by any of the tests on that rock.
 5. I'm only told to line the hole where no one density would do for both sides.
 6. Stresses and water pressures are never guessed beyond the depths that I gave.
+
+## Other rules
+
+- Each centimetre of hole belongs to the rock at its middle, so a layer's edge is placed to the
+  nearest centimetre, and no layer or gap is too thin to be reported.
+- An interval ends at each edge of a test, at each multiple of `--step`, and where its range runs out.
+  That last place is found to within a metre, and errs toward unsafe.
+- Ranges are rounded inward to whole kg/m3, and include both ends.
+- Each section goes as deep as it can, so a lining is at the deepest end of an interval that works.
+- The recommended density is the one in the section's range that's nearest to water's 1000 kg/m3.
+- A section with some untested rock is unknown, but still gets a density for its tested intervals.
+  One with no tested rock gets none.
+- Intervals that no density suits form a section of their own, and make the verdict unsafe. That
+  includes untested rock whose water needs more than the heaviest fluid, though it stays unknown.
+- Between two rows, the horizontal stresses turn the shorter way, so 170 to 10 degrees is 20.
+- A path is refused if it reaches the surface again, or reverses between two stations.
+- Depths go up to 100 km, stresses, strengths and pressures to 10,000 MPa, and friction to 80 degrees.
