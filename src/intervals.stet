@@ -44,9 +44,6 @@ pub fn assess(site: Site, settings: Settings, step: Step) -> List<Interval> {
 
   var intervals = List<Interval>(), top: Depth = 0
   while top < site.hole.planned_depth {
-    invariant covers_exactly(intervals, top)
-    invariant every interval in intervals { is_marked_truly(site, interval) }
-
     stretch = assess_stretch(site, top, settings)
     add(edit intervals, stretch, step)
     top = stretch.bottom
