@@ -86,6 +86,8 @@ pub fn Hole.direction_at(self, depth: Int) -> Direction {
   leg.direction_after(leg.length_to(depth))
 }
 
+pub fn Hole.is_descending_at(self, depth: Int) -> Bool { @direction_at(depth).z > 0.0 }
+
 // Returns the vertical depth in centimetres, which is negative above the ground.
 pub fn Hole.vertical_at(self, depth: Int) -> F64 {
   leg = @leg_at(depth)

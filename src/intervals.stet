@@ -71,7 +71,7 @@ fn can_extend(last: Interval, stretch: Interval, step: Step) -> Bool {
 // A stretch is short enough to be judged by its first and last centimetres. If nothing turns,
 // that's exact: the stresses and the fluid's pressure all change linearly along it, and the
 // stresses that rock withstands are a convex set. So a stretch ends at each reading and station,
-// and turns little.
+// turns little, and never goes deeper or shallower than its ends.
 fn assess_stretch(site: Site, top: Depth, settings: Settings) -> Interval {
   proved require top < site.hole.planned_depth
   claim if succeeds { top == result.top < result.bottom <= site.hole.planned_depth }
@@ -98,5 +98,9 @@ fn longest_stretch(site: Site, top: Depth, level: Int) -> Int {
   to_next_metre = 100 - top % 100
   turn_rate =
     leg.curvature + (site.stresses.span_at(level).map(span => profile.twist_rate(span)) else 0.0)
-  min((max_turn / turn_rate).to_int_clamped(1, to_next_metre), leg.bottom - top)
+  var length = min((max_turn / turn_rate).to_int_clamped(1, to_next_metre), leg.bottom - top)
+
+  is_descending = site.hole.is_descending_at(top)
+  while length > 1 and site.hole.is_descending_at(top + length - 1) != is_descending { length -= 1 }
+  length
 }

@@ -53,3 +53,17 @@ test "an interval ends where its range runs out" {
 
   expect outline(site) == "0-10000 safe, 10000-15000 unsafe, 15000-20000 unknown"
 }
+
+test "a hole's lowest point is judged, though it's in the middle of a metre" {
+  // The hole levels out at 1300.47 m, a fifth of the way into a rise of 6 MPa. The water there
+  // needs 1277.9 kg/m3, though at the ends of that metre it needs less than 1259.
+  top = Station { depth: 0, inclination: 60.0, azimuth: 0.0 }
+  end = Station { depth: 160_094, inclination: 120.0, azimuth: 0.0 }
+  site = Site {
+    ..upright_site(1, [core(0, 200_000, 200.0, tensile: 20.0)]),
+    hole: Hole([top, Station { ..top, depth: 100_000 }, end]),
+    water: water([(0, 0.0), (57_688, 6.0), (57_689, 12.0), (200_000, 30.0)]),
+  }
+
+  expect assess(site, no_margin, 2000).map(part => part.window.low.density) == [1278]
+}
