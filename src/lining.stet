@@ -69,6 +69,15 @@ pub fn Section.recommended(self) -> Int? {
 
 pub fn Section.status(self) -> Status {
   claim (result == :safe) == every interval in @intervals { interval.status() == :safe }
+  claim (result == :unsafe) == any interval in @intervals { interval.window.is_empty() }
+
+  // Rock that some density would hold is never written off, and rock that none would is never
+  // passed off as merely unknown.
+  claim if result == :unsafe {
+    every density: Int { not @suits(density) }
+  } else {
+    @suits(@window.low.density)
+  }
 
   if @window.is_empty() {
     :unsafe
@@ -87,6 +96,10 @@ pub fn Section.bottom(self) -> Depth { @intervals[@intervals.size - 1].bottom }
 pub fn overall_status(sections: [Section]) -> Status {
   claim (result == :safe) == every section in sections {
     every interval in section.intervals { interval.status() == :safe }
+  }
+
+  claim (result == :unsafe) == any section in sections {
+    any interval in section.intervals { interval.window.is_empty() }
   }
 
   if sections.any(section => section.status() == :unsafe) { return :unsafe }

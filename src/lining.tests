@@ -52,6 +52,24 @@ test "rock that no density holds is set apart" {
     == "1 safe 1100, 2 unsafe -, 1 safe 1200"
 }
 
+test "the hole is as good as its worst section, in any order" {
+  safe = interval(1100, 1300)
+  untested = interval(1400, 2500, is_tested: false)
+  failing = interval(1500, 1400)
+  expect overall_status(plan([safe, interval(1400, 1500)])) == :safe
+  expect overall_status(plan([safe, untested])) == :unknown
+  expect overall_status(plan([untested, safe])) == :unknown
+  expect overall_status(plan([untested, failing, safe])) == :unsafe
+  expect overall_status(plan([safe, failing, untested])) == :unsafe
+}
+
+test "untested rock whose water no fluid holds back stays unknown, but makes the hole unsafe" {
+  flooded = interval(2600, 2500, is_tested: false)
+  expect flooded.status() == :unknown
+  expect outline([flooded]) == "1 unsafe -"
+  expect overall_status(plan([interval(1100, 1300), flooded])) == :unsafe
+}
+
 type Small = Int where 0 <= it <= 5
 
 test "no way of choosing densities changes fluid less often" (ends: List<(Small, Small)>) {
