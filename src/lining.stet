@@ -18,6 +18,27 @@ pub type Section { pub readonly intervals: List<Interval>, pub readonly window: 
     every interval in @intervals { interval.window.is_empty() }
   }
 
+// A way to drill the hole gives each interval a density in its range, or none if it has no range.
+pub spec fn is_way_to_drill(fluids: [Int?], intervals: [Interval]) -> Bool {
+  fluids.size == intervals.size
+    and every i, interval in intervals { fits(fluids[i], interval.window) }
+}
+
+spec fn fits(fluid: Int?, window: Window) -> Bool {
+  if fluid is some(density) {
+    window.low.density <= density <= window.high.density
+  } else {
+    window.low.density > window.high.density
+  }
+}
+
+// The sections that the first `count` of these fluids take, with a lining at each change.
+pub spec fn section_count(fluids: [Int?], count: Int) -> Int {
+  if count <= 0 { return 0 }
+  is_change = count == 1 or fluids.get(count - 1) != fluids.get(count - 2)
+  section_count(fluids, count - 1) + if is_change { 1 } else { 0 }
+}
+
 // Each section goes as deep as it can, which takes the fewest linings.
 pub fn plan(intervals: [Interval]) -> List<Section> {
   // Each interval is in one section, in order, and no density suits both sides of a lining.
@@ -28,9 +49,31 @@ pub fn plan(intervals: [Interval]) -> List<Section> {
     }
   }
 
+  // That says nothing if one side has no range. Then the other side has one.
+  claim every i in 1..result.size {
+    not (result[i - 1].window.is_empty() and result[i].window.is_empty())
+  }
+
+  // No lining could go an interval deeper, and no way to drill the hole takes fewer.
+  claim every i in 1..result.size {
+    not result[i - 1].window.can_join(result[i].intervals[0].window)
+  }
+
+  claim every fluids: List<Int?> {
+    if is_way_to_drill(fluids, intervals) { result.size <= section_count(fluids, intervals.size) }
+  }
+
   var sections = List<Section>()
   for at, interval in intervals {
     invariant identical(sections.flat_map(section => section.intervals), intervals[..at])
+    invariant (sections.size == 0) == (at == 0)
+    invariant every fluids: List<Int?> {
+      if at > 0 and is_way_to_drill(fluids, intervals) {
+        sections.size < section_count(fluids, at)
+          or (sections.size == section_count(fluids, at)
+            and fits(fluids[at - 1], sections[sections.size - 1].window))
+      }
+    }
 
     if edit sections.last() is some(last) and last.window.can_join(interval.window) {
       last.extend(interval)

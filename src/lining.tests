@@ -71,19 +71,29 @@ test "untested rock whose water no fluid holds back stays unknown, but makes the
 }
 
 type Small = Int where 0 <= it <= 5
+type Kind = tested | untested | failing | flooded
 
-test "no way of choosing densities changes fluid less often" (ends: List<(Small, Small)>) {
-  ranges = ends.map(((a, b)) => (min(a, b), max(a, b)))
+test "no way of choosing densities changes fluid less often" (ends: List<(Small, Small, Kind)>) {
+  ranges = ends.map(((a, b, kind)) => match kind {
+    :tested => (min(a, b), max(a, b), true)
+    :untested => (min(a, b), max(a, b), false)
+    :failing => (max(a, b) + 1, min(a, b), true)
+    :flooded => (max(a, b) + 1, min(a, b), false)
+  })
 
-  // For each density, this is the fewest sections so far if the last has that density.
-  var fewest = List.filled(6, 1)
-  for (low, high) in ranges {
-    after_lining = (fewest.min() else panic("there are six")) + 1
-    for density, edit count in fewest {
-      count = if low <= density <= high { min(count, after_lining) } else { 1_000_000 }
+  // For each choice, this is the fewest sections so far if the last has made that choice. The
+  // choices are the six densities, and giving up.
+  give_up = 6
+  var fewest = List.filled(7, 1)
+  for (low, high, _) in ranges {
+    after_lining = (fewest.min() else panic("there are seven")) + 1
+    for choice, edit count in fewest {
+      is_allowed = if choice == give_up { low > high } else { low <= choice <= high }
+      count = if is_allowed { min(count, after_lining) } else { 1_000_000 }
     }
   }
 
-  expected = if ranges.is_empty() { 0 } else { fewest.min() else panic("there are six") }
-  expect plan(ranges.map(((low, high)) => interval(low, high))).size == expected
+  expected = if ranges.is_empty() { 0 } else { fewest.min() else panic("there are seven") }
+  expect plan(ranges.map(((low, high, is_tested)) => interval(low, high, is_tested))).size
+    == expected
 }

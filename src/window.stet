@@ -50,6 +50,15 @@ pub fn Window.below(self, limit: Limit) -> Window {
 
 // Two parts of the hole can be reported as one if some density suits both, or none suits either.
 pub fn Window.can_join(self, other: Window) -> Bool {
+  claim result
+    == if @is_empty() {
+      other.is_empty()
+    } else {
+      @low.density <= other.high.density
+        and other.low.density <= @high.density
+        and not other.is_empty()
+    }
+
   (@is_empty() and other.is_empty()) or not @overlap(other).is_empty()
 }
 
