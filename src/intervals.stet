@@ -1,7 +1,7 @@
 // Divides the hole into intervals, and finds the range of densities for each.
 import ./cores { Layer, is_tested }
 import ./profile
-import ./site { Settings, Site }
+import ./site { Settings, Site, Unjudged }
 import ./units { Band, Depth }
 import ./window { Window }
 
@@ -35,12 +35,27 @@ pub spec fn is_marked_truly(site: Site, interval: Interval) -> Bool {
   }
 }
 
+// Tested rock is only judged between the readings that were given, and so is any other limit.
+pub spec fn guesses_nothing(site: Site, interval: Interval) -> Bool {
+  site.is_source_of(interval.window.low, interval.top, interval.bottom)
+    and site.is_source_of(interval.window.high, interval.top, interval.bottom)
+    and every depth in interval.top..interval.bottom {
+      site.has_readings_for(site.hole.level_at(depth))
+    }
+}
+
 // Intervals end at each layer's edge, at each multiple of `step`, and where the range runs out.
 pub fn assess(site: Site, settings: Settings, step: Step) -> List<Interval> {
   claim if succeeds { covers_exactly(result, site.hole.planned_depth) }
   claim if succeeds {
     every interval in result { is_marked_truly(site, interval) }
   }
+
+  claim if succeeds {
+    every interval in result { guesses_nothing(site, interval) }
+  }
+
+  claim if fails Unjudged(unjudged) { site.has_problem(unjudged) }
 
   var intervals = List<Interval>(), top: Depth = 0
   while top < site.hole.planned_depth {
@@ -76,6 +91,8 @@ fn assess_stretch(site: Site, top: Depth, settings: Settings) -> Interval {
   proved require top < site.hole.planned_depth
   claim if succeeds { top == result.top < result.bottom <= site.hole.planned_depth }
   claim if succeeds { is_marked_truly(site, result) }
+  claim if succeeds { guesses_nothing(site, result) }
+  claim if fails Unjudged(unjudged) { site.has_problem(unjudged) }
 
   level = site.hole.level_at(top)
   layer = cores.layer_at(site.tests, level)

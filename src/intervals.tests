@@ -67,3 +67,27 @@ test "a hole's lowest point is judged, though it's in the middle of a metre" {
 
   expect assess(site, no_margin, 2000).map(part => part.window.low.density) == [1278]
 }
+
+test "tested rock is refused at its first centimetre beyond the readings, even within a metre" {
+  site = upright_site(1000, [core(300, 700, 30.0)])
+  expect outline(Site { ..site, water: water([(300, 0.03), (700, 0.07)]) })
+    == "0-300 unknown, 300-700 safe, 700-1000 unknown"
+  expect outline(Site { ..site, water: water([(301, 0.03), (700, 0.07)]) }) fails Unjudged {
+    depth: 300,
+    level: 300,
+    problem: :no_water,
+  }
+
+  expect outline(Site { ..site, water: water([(300, 0.03), (650, 0.07)]) }) fails Unjudged {
+    depth: 650,
+    level: 650,
+    problem: :no_water,
+  }
+}
+
+test "untested rock below the last readings gets no limit from them" {
+  jointed = Settings { ..no_margin, is_jointed: true }
+  expect assess(upright_site(300_000, []), jointed, 2000)
+      .map(part => (part.window.low.density, part.window.high.density))
+    == [(1020, 1784), (0, 2500)]
+}

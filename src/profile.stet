@@ -8,9 +8,25 @@ pub data Reading<T> { depth: Depth, value: T }
 // The reading at `index` is above the one before it, or is the third at its depth.
 pub data OutOfOrder { index: Int }
 
-pub type Profile<T> { readings: List<Reading<T>> }
+pub type Profile<T> { pub readonly readings: List<Reading<T>> }
+  claim every i in 0..@readings.size {
+    every j in i..@readings.size { @readings[i].depth <= @readings[j].depth }
+  }
+
+// There's a reading at or above this level, and another below it.
+pub spec fn Profile.covers<T>(self, level: Int) -> Bool {
+  (any reading in @readings { reading.depth <= level })
+    and (any reading in @readings { level < reading.depth })
+}
+
+// No reading separates these two levels, so the quantity changes evenly from one to the other.
+pub spec fn Profile.is_even_between<T>(self, level: Int, other: Int) -> Bool {
+  every reading in @readings { (reading.depth <= level) == (reading.depth <= other) }
+}
 
 pub fn Profile.new<T>(take readings: List<Reading<T>>) -> Profile<T> {
+  claim if succeeds { identical(result.readings, old readings) }
+
   for index in 1..readings.size {
     depth = readings[index].depth
     if depth < readings[index - 1].depth or (index >= 2 and depth == readings[index - 2].depth) {
@@ -26,7 +42,13 @@ pub data Span<T> { above: Reading<T>, below: Reading<T> }
 
 // Returns none above the first reading and below the last.
 pub fn Profile.span_at<T: Copy>(self, level: Int) -> Span<T>? {
+  claim (result is not none) == @covers(level)
   claim if result is some(span) { span.above.depth <= level < span.below.depth }
+  claim if result is some(span) {
+    any i in 1..@readings.size {
+      identical(span.above, @readings[i - 1]) and identical(span.below, @readings[i])
+    }
+  }
 
   next = @first_below(level)
   Span { above: try @readings.get(next - 1), below: try @readings.get(next) }
@@ -34,6 +56,9 @@ pub fn Profile.span_at<T: Copy>(self, level: Int) -> Span<T>? {
 
 // Returns the levels that are between the same readings as this one.
 pub fn Profile.band_at<T>(self, level: Int) -> Band {
+  claim if underground.has(level) { result.has(level) }
+  claim every other in result.top..result.bottom { @is_even_between(level, other) }
+
   next = @first_below(level)
   Band {
     top: @readings.get(next - 1)?.depth else underground.top,

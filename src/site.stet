@@ -1,5 +1,5 @@
 // All that's known of the hole and the ground, and the densities that suit one centimetre of it.
-import ./cores { CoreTest, Layer }
+import ./cores { CoreTest, Layer, is_tested }
 import ./hole { Hole }
 import ./profile { Profile }
 import ./stress { GroundStress }
@@ -28,9 +28,48 @@ pub type Problem = above_ground | no_stresses | no_water
 // The hole can't be judged at this measured depth.
 pub data Unjudged { depth: Depth, level: Int, problem: Problem }
 
+// If the rock at this level has a test, its stresses and its water were given.
+pub spec fn Site.has_readings_for(self, level: Int) -> Bool {
+  not is_tested(@tests, level) or (@stresses.covers(level) and @water.covers(level))
+}
+
+// The hole really has this problem, at the place that's named.
+pub spec fn Site.has_problem(self, unjudged: Unjudged) -> Bool {
+  Unjudged { depth, level, problem } = unjudged
+  depth < @hole.planned_depth and level == @hole.level_at(depth) and match problem {
+    :above_ground => @hole.vertical_at(depth) <= 0.0
+    :no_stresses => is_tested(@tests, level) and not @stresses.covers(level)
+    :no_water => is_tested(@tests, level) and not @water.covers(level)
+  }
+}
+
+// The limit is the fluid's own, or comes from a depth in `top..bottom` whose readings were given.
+pub spec fn Site.is_source_of(self, limit: Limit, top: Int, bottom: Int) -> Bool {
+  failure = limit.failure else return limit.cause is :empty_hole | :heaviest
+  top <= failure.depth < bottom and @can_limit(@hole.level_at(failure.depth), limit.cause)
+}
+
+spec fn Site.can_limit(self, level: Int, cause: Cause) -> Bool {
+  match cause {
+    :empty_hole | :heaviest => false
+    :water => @water.covers(level)
+    :joints => @stresses.covers(level)
+    :collapse | :fracture | :shear => is_tested(@tests, level) and @has_readings_for(level)
+  }
+}
+
 // Returns the densities that nothing known rules out, for the centimetre at a measured depth, which
 // is in `layer`. If the layer has no test, that doesn't make them safe.
 pub fn Site.window_at(self, depth: Depth, layer: Layer, settings: Settings) -> Window {
+  proved require depth < @hole.planned_depth
+  proved require layer.tests.is_empty() != is_tested(@tests, @hole.level_at(depth))
+  claim if succeeds { @has_readings_for(@hole.level_at(depth)) }
+  claim if succeeds {
+    @is_source_of(result.low, depth, depth + 1) and @is_source_of(result.high, depth, depth + 1)
+  }
+
+  claim if fails Unjudged(unjudged) { @has_problem(unjudged) }
+
   column = Column { depth, height: @hole.vertical_at(depth), margin: settings.margin }
   level = @hole.level_at(depth)
   if column.height <= 0.0 { fail Unjudged { depth, level, problem: :above_ground } }
