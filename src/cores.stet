@@ -13,11 +13,18 @@ pub spec fn is_tested(tests: [CoreTest], level: Int) -> Bool {
   any core in tests { core.top <= level < core.bottom }
 }
 
+// The layer has all the tests on the rock at this level, and no others.
+pub spec fn Layer.has_tests_of(self, tests: [CoreTest], level: Int) -> Bool {
+  identical(@tests, tests.filter(core => core.top <= level < core.bottom))
+}
+
 pub fn layer_at(tests: [CoreTest], level: Int) -> Layer {
   claim result.band.has(level) == underground.has(level)
   claim every other in result.band.top..result.band.bottom {
     is_tested(tests, other) == not result.tests.is_empty()
   }
+
+  claim every other in result.band.top..result.band.bottom { result.has_tests_of(tests, other) }
 
   var band = underground
   for core in tests {

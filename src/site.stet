@@ -58,11 +58,59 @@ spec fn Site.can_limit(self, level: Int, cause: Cause) -> Bool {
   }
 }
 
+// This density keeps the margin from every way of failing that's known at this measured depth.
+pub spec fn Site.allows(self, depth: Depth, settings: Settings, density: Int) -> Bool {
+  level = @hole.level_at(depth)
+  height = @hole.vertical_at(depth)
+  lightest = density - settings.margin
+  heaviest = density + settings.margin
+  if not (0 <= density <= settings.heaviest) { return false }
+  if @water.span_at(level) is some(span)
+      and not reaches(lightest, height, profile.pressure_at(span, height)) {
+    return false
+  }
+
+  if settings.is_jointed and @stresses.span_at(level) is some(span) {
+    ground = profile.stress_at(span, height)
+    if not stays_under(heaviest, height, min(ground.vertical, ground.min_horizontal)) {
+      return false
+    }
+  }
+
+  every core in @tests {
+    if core.top <= level < core.bottom { @wall_stands(depth, core, lightest, heaviest) }
+  }
+}
+
+spec fn Site.wall_stands(self, depth: Depth, core: CoreTest, lightest: Int, heaviest: Int) -> Bool {
+  height = @hole.vertical_at(depth)
+  stresses = @stresses.span_at(@hole.level_at(depth)) else return false
+  water = @water.span_at(@hole.level_at(depth)) else return false
+  stress = profile.stress_at(stresses, height).onto_hole(@hole.direction_at(depth))
+  pressures = wall.failure_pressures(stress, profile.pressure_at(water, height), core.strength)
+  reaches(lightest, height, pressures.collapse)
+    and stays_under(heaviest, height, pressures.shear)
+    and stays_under(heaviest, height, pressures.fracture)
+}
+
+// Rounding up makes no difference to a whole density, but the prover can't see that.
+spec fn reaches(density: Int, height: F64, pressure: F64) -> Bool {
+  F64(density) >= density_for(pressure, height).ceil()
+}
+
+spec fn stays_under(density: Int, height: F64, pressure: F64) -> Bool {
+  F64(density) <= density_for(pressure, height)
+}
+
 // Returns the densities that nothing known rules out, for the centimetre at a measured depth, which
 // is in `layer`. If the layer has no test, that doesn't make them safe.
 pub fn Site.window_at(self, depth: Depth, layer: Layer, settings: Settings) -> Window {
   proved require depth < @hole.planned_depth
-  proved require layer.tests.is_empty() != is_tested(@tests, @hole.level_at(depth))
+  proved require layer.has_tests_of(@tests, @hole.level_at(depth))
+  claim if succeeds {
+    every density: Int { result.has(density) == @allows(depth, settings, density) }
+  }
+
   claim if succeeds { @has_readings_for(@hole.level_at(depth)) }
   claim if succeeds {
     @is_source_of(result.low, depth, depth + 1) and @is_source_of(result.high, depth, depth + 1)
@@ -86,7 +134,15 @@ pub fn Site.window_at(self, depth: Depth, layer: Layer, settings: Settings) -> W
   ground_stress = ground else fail Unjudged { depth, level, problem: :no_stresses }
   water_pressure = water else fail Unjudged { depth, level, problem: :no_water }
   hole_stress = ground_stress.onto_hole(@hole.direction_at(depth))
-  for core in layer.tests {
+  spec before_wall = window
+  for at, core in layer.tests {
+    invariant every density: Int {
+      window.has(density)
+        == (before_wall.has(density) and every done in layer.tests[..at] {
+          @wall_stands(depth, done, density - settings.margin, density + settings.margin)
+        })
+    }
+
     pressures = wall.failure_pressures(hole_stress, water_pressure, core.strength)
     window = window.above(column.at_least(pressures.collapse, :collapse))
       .below(column.at_most(pressures.shear, :shear))
@@ -101,19 +157,27 @@ data Column { depth: Depth, height: F64, margin: Density }
 
 // Both limits are rounded toward the safe side.
 fn Column.at_least(self, pressure: F64, cause: Cause) -> Limit {
-  density = whole(@density_for(pressure).ceil()) + @margin
+  claim every density in -13_500..=13_500 {
+    (density + @margin >= result.density) == reaches(density, @height, pressure)
+  }
+
+  density = whole(density_for(pressure, @height).ceil()) + @margin
   Limit { density, cause, failure: Failure { pressure, depth: @depth } }
 }
 
 fn Column.at_most(self, pressure: F64, cause: Cause) -> Limit {
-  density = whole(@density_for(pressure).floor()) - @margin
+  claim every density in 0..=27_000 {
+    (density - @margin <= result.density) == stays_under(density, @height, pressure)
+  }
+
+  density = whole(density_for(pressure, @height).floor()) - @margin
   Limit { density, cause, failure: Failure { pressure, depth: @depth } }
 }
 
 const gravity = 9.80665
 
-fn Column.density_for(self, megapascals: F64) -> F64 {
-  megapascals * 1e6 / (gravity * @height / 100.0)
+fn density_for(megapascals: F64, height: F64) -> F64 {
+  megapascals * 1e6 / (gravity * height / 100.0)
 }
 
 // The pressure is infinite for a wall that always fails, and its density is huge near the surface.
