@@ -13,6 +13,13 @@ pub spec fn is_tested(tests: [CoreTest], level: Int) -> Bool {
   any core in tests { core.top <= level < core.bottom }
 }
 
+// No test begins or ends between these two levels.
+pub spec fn is_one_layer(tests: [CoreTest], level: Int, other: Int) -> Bool {
+  every core in tests {
+    (core.top <= level) == (core.top <= other) and (core.bottom <= level) == (core.bottom <= other)
+  }
+}
+
 // The layer has all the tests on the rock at this level, and no others.
 pub spec fn Layer.has_tests_of(self, tests: [CoreTest], level: Int) -> Bool {
   identical(@tests, tests.filter(core => core.top <= level < core.bottom))
@@ -25,6 +32,7 @@ pub fn layer_at(tests: [CoreTest], level: Int) -> Layer {
   }
 
   claim every other in result.band.top..result.band.bottom { result.has_tests_of(tests, other) }
+  claim every other in result.band.top..result.band.bottom { is_one_layer(tests, level, other) }
 
   var band = underground
   for core in tests {

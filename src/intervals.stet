@@ -44,6 +44,47 @@ pub spec fn guesses_nothing(site: Site, interval: Interval) -> Bool {
     }
 }
 
+// The centimetres from `first` to `last` are under a metre apart on one leg, and the hole goes the
+// same way up or down at both. No edge of a test and no reading lies between any of them.
+spec fn is_stretch(site: Site, first: Depth, last: Depth) -> Bool {
+  opaque
+  level = site.hole.level_at(first)
+  last - first < 100
+    and last < site.hole.leg_at(first).bottom
+    and site.hole.is_descending_at(first) == site.hole.is_descending_at(last)
+    and every depth in first..=last { site.is_alike(level, site.hole.level_at(depth)) }
+}
+
+// The window lies within the range at this depth.
+spec fn is_allowed(site: Site, settings: Settings, window: Window, depth: Depth) -> Bool {
+  every density in window.low.density..=window.high.density {
+    site.allows(depth, settings, density)
+  }
+}
+
+// This depth is in a stretch of the interval, and the interval's window suits both of its ends.
+spec fn is_judged(site: Site, settings: Settings, interval: Interval, depth: Depth) -> Bool {
+  any first in interval.top..=depth {
+    any last in depth..interval.bottom {
+      is_stretch(site, first, last)
+        and is_allowed(site, settings, interval.window, first)
+        and is_allowed(site, settings, interval.window, last)
+    }
+  }
+}
+
+pub spec fn is_judged_throughout(site: Site, settings: Settings, interval: Interval) -> Bool {
+  every depth in interval.top..interval.bottom { is_judged(site, settings, interval, depth) }
+}
+
+// A density is only left out of the window if some centimetre of the interval rules it out.
+pub spec fn is_widest(site: Site, settings: Settings, interval: Interval) -> Bool {
+  every density: Int {
+    interval.window.has(density)
+      or any depth in interval.top..interval.bottom { not site.allows(depth, settings, density) }
+  }
+}
+
 // Intervals end at each layer's edge, at each multiple of `step`, and where the range runs out.
 pub fn assess(site: Site, settings: Settings, step: Step) -> List<Interval> {
   claim if succeeds { covers_exactly(result, site.hole.planned_depth) }
@@ -53,6 +94,14 @@ pub fn assess(site: Site, settings: Settings, step: Step) -> List<Interval> {
 
   claim if succeeds {
     every interval in result { guesses_nothing(site, interval) }
+  }
+
+  claim if succeeds {
+    every interval in result { is_judged_throughout(site, settings, interval) }
+  }
+
+  claim if succeeds {
+    every interval in result { is_widest(site, settings, interval) }
   }
 
   claim if fails Unjudged(unjudged) { site.has_problem(unjudged) }
@@ -92,19 +141,47 @@ fn assess_stretch(site: Site, top: Depth, settings: Settings) -> Interval {
   claim if succeeds { top == result.top < result.bottom <= site.hole.planned_depth }
   claim if succeeds { is_marked_truly(site, result) }
   claim if succeeds { guesses_nothing(site, result) }
+  claim if succeeds { is_stretch(site, top, result.bottom - 1) }
+  claim if succeeds {
+    every density: Int {
+      result.window.has(density)
+        == (site.allows(top, settings, density)
+          and site.allows(result.bottom - 1, settings, density))
+    }
+  }
+
+  claim if succeeds { is_judged_throughout(site, settings, result) }
+  claim if succeeds { is_widest(site, settings, result) }
   claim if fails Unjudged(unjudged) { site.has_problem(unjudged) }
 
   level = site.hole.level_at(top)
   layer = cores.layer_at(site.tests, level)
   first = site.window_at(top, layer, settings)
+  bottom = stretch_bottom(site, top, layer.band)
+  window = first.overlap(site.window_at(bottom - 1, layer, settings))
+  Interval { top, bottom, layer: layer.band, is_tested: not layer.tests.is_empty(), window }
+}
 
-  band = layer.band.overlap(site.stresses.band_at(level)).overlap(site.water.band_at(level))
+fn stretch_bottom(site: Site, top: Depth, layer: Band) -> Depth {
+  proved require top < site.hole.planned_depth
+  claim top < result <= site.hole.planned_depth
+  claim result <= site.hole.leg_at(top).bottom and result - top <= 100
+  claim site.hole.is_descending_at(top) == site.hole.is_descending_at(result - 1)
+  claim every depth in top..result {
+    (depth == top or layer.has(site.hole.level_at(depth)))
+      and site.stresses.is_even_between(site.hole.level_at(top), site.hole.level_at(depth))
+      and site.water.is_even_between(site.hole.level_at(top), site.hole.level_at(depth))
+  }
+
+  level = site.hole.level_at(top)
+  band = layer.overlap(site.stresses.band_at(level)).overlap(site.water.band_at(level))
   limit = min(top + longest_stretch(site, top, level), site.hole.planned_depth)
   var bottom = top + 1
   while bottom < limit and band.has(site.hole.level_at(bottom)) { bottom += 1 }
 
-  window = first.overlap(site.window_at(bottom - 1, layer, settings))
-  Interval { top, bottom, layer: layer.band, is_tested: not layer.tests.is_empty(), window }
+  is_descending = site.hole.is_descending_at(top)
+  while site.hole.is_descending_at(bottom - 1) != is_descending { bottom -= 1 }
+  bottom
 }
 
 // How far the hole may turn relative to the stresses in one stretch, in radians.
@@ -115,9 +192,5 @@ fn longest_stretch(site: Site, top: Depth, level: Int) -> Int {
   to_next_metre = 100 - top % 100
   turn_rate =
     leg.curvature + (site.stresses.span_at(level).map(span => profile.twist_rate(span)) else 0.0)
-  var length = min((max_turn / turn_rate).to_int_clamped(1, to_next_metre), leg.bottom - top)
-
-  is_descending = site.hole.is_descending_at(top)
-  while length > 1 and site.hole.is_descending_at(top + length - 1) != is_descending { length -= 1 }
-  length
+  min((max_turn / turn_rate).to_int_clamped(1, to_next_metre), leg.bottom - top)
 }

@@ -1,5 +1,7 @@
 import ./hole { Hole, Station }
+import ./profile { Profile, Reading }
 import ./samples { core, no_margin, upright_site, water }
+import ./stress { GroundStress }
 
 fn outline(site: Site, step: Step = 1000) -> Text {
   assess(site, no_margin, step)
@@ -90,4 +92,22 @@ test "untested rock below the last readings gets no limit from them" {
   expect assess(upright_site(300_000, []), jointed, 2000)
       .map(part => (part.window.low.density, part.window.high.density))
     == [(1020, 1784), (0, 2500)]
+}
+
+test "a stretch is short where the hole or the stresses turn, and a metre where nothing does" {
+  straight = upright_site(1000, [])
+  expect stretch_bottom(straight, 100, units.underground) == 200
+
+  // At 9 degrees a metre, either turns by 0.002 radians in 1.27 cm, and at 1 degree in 11.46 cm.
+  (degrees, length) = each((9.0, 1), (1.0, 11))
+  top = Station { depth: 0, inclination: 0.0, azimuth: 0.0 }
+  hole = Hole([top, Station { ..top, depth: 1000, inclination: 10.0 * degrees }])
+  expect stretch_bottom(Site { ..straight, hole }, 100, units.underground) == 100 + length
+
+  ground = GroundStress { vertical: 3.0, max_horizontal: 2.0, min_horizontal: 1.0, azimuth: 90.0 }
+  stresses = Profile.new([
+    Reading { depth: 0, value: ground },
+    Reading { depth: 900, value: GroundStress { ..ground, azimuth: 90.0 - 9.0 * degrees } },
+  ])
+  expect stretch_bottom(Site { ..straight, stresses }, 100, units.underground) == 100 + length
 }

@@ -33,6 +33,13 @@ pub spec fn Site.has_readings_for(self, level: Int) -> Bool {
   not is_tested(@tests, level) or (@stresses.covers(level) and @water.covers(level))
 }
 
+// No edge of a test and no reading lies between these two levels.
+pub spec fn Site.is_alike(self, level: Int, other: Int) -> Bool {
+  @stresses.is_even_between(level, other)
+    and @water.is_even_between(level, other)
+    and cores.is_one_layer(@tests, level, other)
+}
+
 // The hole really has this problem, at the place that's named.
 pub spec fn Site.has_problem(self, unjudged: Unjudged) -> Bool {
   Unjudged { depth, level, problem } = unjudged
@@ -60,6 +67,7 @@ spec fn Site.can_limit(self, level: Int, cause: Cause) -> Bool {
 
 // This density keeps the margin from every way of failing that's known at this measured depth.
 pub spec fn Site.allows(self, depth: Depth, settings: Settings, density: Int) -> Bool {
+  opaque
   level = @hole.level_at(depth)
   height = @hole.vertical_at(depth)
   lightest = density - settings.margin
