@@ -72,7 +72,8 @@ test "in a deep hole, a range keeps its margin across steps and joints, and each
       for (limit, beyond) in [(low, -margin - 2), (high, margin + 2)] {
         causes.add(limit.cause)
         if limit.failure is some(failure) {
-          expect trial.overload(failure.depth, limit.density + beyond) > 0.0
+          // Fewer points round the wall can miss the one place that fails.
+          expect trial.overload(failure.depth, limit.density + beyond, point_count: 3600) > 0.0
         } else {
           expect limit.density == trial.settings.heaviest
         }

@@ -137,7 +137,7 @@ pub fn Trial.tests_at(self, depth: Int) -> List<CoreTest> {
 
 // Returns how far the centimetre at this depth is past failing, opening its joints or letting water
 // in, in kg/m3. It ignores the margin.
-pub fn Trial.overload(self, depth: Int, density: Int) -> F64 {
+pub fn Trial.overload(self, depth: Int, density: Int, point_count: Int = 360) -> F64 {
   vertical = @site.hole.vertical_at(depth)
   axis = @site.hole.direction_at(depth)
   (above, below, part) = neighbours(@site.stresses.readings, vertical)
@@ -166,7 +166,7 @@ pub fn Trial.overload(self, depth: Int, density: Int) -> F64 {
       poisson: core.strength.poisson,
     }
 
-    worst = max(worst, case.overload(fluid, 360))
+    worst = max(worst, case.overload(fluid, point_count))
   }
 
   worst / per_density
