@@ -48,6 +48,17 @@ fn missing_rock(level: Int, along: Str) -> Text {
 }
 
 fn run(options: Options) -> Text {
+  // The report is of the plan for exactly the intervals that were found, under the user's options.
+  claim if succeeds {
+    any intervals.assess(site, settings, step) returned assessed {
+      step == options.step
+        and settings.margin == options.margin
+        and settings.heaviest == options.heaviest
+        and settings.is_jointed == options.jointed
+        and result == report.as_text(site.hole, lining.plan(assessed), settings)
+    }
+  }
+
   site = Site {
     tests: read_table(options.cores, text => input.read_cores(text)),
     stresses: read_table(options.stresses, text => input.read_stresses(text)),
@@ -66,6 +77,9 @@ fn run(options: Options) -> Text {
 }
 
 fn main() -> u8 {
+  claim every run(_) returned report_text { result != 0 or io.printed() == report_text.bytes }
+  claim if run failed _ { result == 2 and io.with_stdout never called }
+
   options = cli.read<Options>("borehole") catch e { return cli.report(e) }
   output = run(options) catch e {
     return io.report(2, "borehole: {system.unquoted_line(e.message)}")

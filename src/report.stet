@@ -8,33 +8,107 @@ import ./units { metres }
 import ./window { Limit }
 
 pub fn as_text(hole: Hole, sections: [Section], settings: Settings) -> Text {
-  var text = "Depths are in metres along the hole. Densities are in kg/m3, "
+  claim result.ends_with("\n{verdict(sections)}\n")
+
+  "Depths are in metres along the hole. Densities are in kg/m3, "
     + "with a margin of {settings.margin}.\n\n{interval_table(hole, sections)}\n"
-  for i, section in sections {
-    if i > 0 { text.add("{lining_line(sections[i - 1], section)}\n") }
-    text.add(section_lines(i + 1, section))
+    + advice(sections).join("")
+    + "\n{verdict(sections)}\n"
+}
+
+// Describes each section in order, with the lining between each two.
+fn advice(sections: [Section]) -> List<Text> {
+  claim result.size == max(2 * sections.size - 1, 0)
+  claim every i, section in sections { result[2 * i] == section_lines(i + 1, section) }
+  claim every i in 1..sections.size {
+    result[2 * i - 1] == lining_line(sections[i - 1], sections[i])
   }
 
-  text + "\n{verdict(sections)}\n"
+  var parts = List<Text>()
+  for i, section in sections {
+    invariant parts.size == max(2 * i - 1, 0)
+    invariant every done in 0..i { parts[2 * done] == section_lines(done + 1, sections[done]) }
+    invariant every done in 1..i {
+      parts[2 * done - 1] == lining_line(sections[done - 1], sections[done])
+    }
+
+    if i > 0 { parts.push(lining_line(sections[i - 1], section)) }
+    parts.push(section_lines(i + 1, section))
+  }
+
+  parts
 }
 
 fn interval_table(hole: Hole, sections: [Section]) -> Text {
-  var rows: List<List<Text>> = [
-    ["Section", "From", "To", "To (vertical)", "Status", "Range", "Lower limit", "Upper limit"],
+  heading: List<Text> = [
+    "Section", "From", "To", "To (vertical)", "Status", "Range", "Lower limit", "Upper limit",
   ]
-  for i, section in sections {
-    for interval in section.intervals {
-      place: List<Text> = [
-        "{i + 1}",
-        metres(interval.top),
-        metres(interval.bottom),
-        vertical(hole, interval.bottom),
-      ]
-      rows.push(place + finding_cells(interval))
+  unicode.format_table([heading] + interval_rows(hole, sections), [:right, :right, :right, :right])
+}
+
+spec fn interval_count(sections: [Section]) -> Int {
+  sections.sum(section => section.intervals.size)
+}
+
+// There's one row for each interval, in order.
+fn interval_rows(hole: Hole, sections: [Section]) -> List<List<Text>> {
+  claim result.size == interval_count(sections)
+  claim every i, section in sections {
+    every j, interval in section.intervals {
+      result.get(interval_count(sections[..i]) + j) is some(row) and shows(row, i + 1, interval)
     }
   }
 
-  unicode.format_table(rows, [:right, :right, :right, :right])
+  var rows = List<List<Text>>()
+  for i, section in sections {
+    invariant rows.size == interval_count(sections[..i])
+    invariant every done, earlier in sections[..i] {
+      every j, interval in earlier.intervals {
+        rows.get(interval_count(sections[..done]) + j) is some(row)
+          and shows(row, done + 1, interval)
+      }
+    }
+
+    rows.append(section_rows(hole, i + 1, section))
+  }
+
+  rows
+}
+
+// The row has the interval's depths and status, and has a range only if that's safe.
+spec fn shows(row: [Text], number: Int, interval: Interval) -> Bool {
+  opaque
+  (low, high) = (interval.window.low.density, interval.window.high.density)
+  row.size >= 6
+    and row[0] == "{number}"
+    and row[1] == metres(interval.top)
+    and row[2] == metres(interval.bottom)
+    and if not interval.is_tested {
+      row[4] == "unknown" and row[5] == "?"
+    } else if low > high {
+      row[4] == "unsafe" and row[5] == "none"
+    } else {
+      row[4] == "safe" and row[5] == "{low}-{high}"
+    }
+}
+
+fn section_rows(hole: Hole, number: Int, section: Section) -> List<List<Text>> {
+  claim result.size == section.intervals.size
+  claim every i, interval in section.intervals { shows(result[i], number, interval) }
+
+  section.intervals.map(interval => interval_row(hole, number, interval))
+}
+
+fn interval_row(hole: Hole, number: Int, interval: Interval) -> List<Text> {
+  claim shows(result, number, interval)
+
+  place: List<Text> = [
+    "{number}",
+    metres(interval.top),
+    metres(interval.bottom),
+    vertical(hole, interval.bottom),
+  ]
+  place + finding_cells(interval)
 }
 
 fn vertical(hole: Hole, depth: units.Depth) -> Text {
@@ -66,12 +140,22 @@ fn at_least(limit: Limit) -> Text { "at least {limit.density} ({with_depth(limit
 fn at_most(limit: Limit) -> Text { "at most {limit.density} ({with_depth(limit)})" }
 
 fn section_lines(number: Int, section: Section) -> Text {
+  claim if section.recommended() is some(density) {
+    result.starts_with(
+      "Section {number}, {metres(section.top())} to {metres(section.bottom())} m: {section.status().name}. Recommended density {density}."
+    )
+  } else {
+    result.starts_with(
+      "Section {number}, {metres(section.top())} to {metres(section.bottom())} m: {section.status().name}. No density is recommended."
+    )
+  }
+
   place = "Section {number}, {metres(section.top())} to {metres(section.bottom())} m"
   untested = untested_length(section)
   caveat = if untested > 0 { " {metres(untested)} m of it has no strength test." } else { "" }
-  advice = section.recommended().map(density => "Recommended density {density}.")
+  recommendation = section.recommended().map(density => "Recommended density {density}.")
     else "No density is recommended."
-  "{place}: {section.status().name}. {advice}{caveat}\n  {needs(section)}\n"
+  "{place}: {section.status().name}. {recommendation}{caveat}\n  {needs(section)}\n"
 }
 
 fn needs(section: Section) -> Text {
@@ -84,6 +168,8 @@ fn needs(section: Section) -> Text {
 }
 
 fn lining_line(above: Section, below: Section) -> Text {
+  claim result.starts_with("Steel lining to {metres(above.bottom())} m: ")
+
   reason = if above.window.is_empty() or below.window.is_empty() {
     "it sets apart rock that no density suits"
   } else if below.window.low.density > above.window.high.density {
@@ -94,7 +180,7 @@ fn lining_line(above: Section, below: Section) -> Text {
       + "and the rock above needs at least {above.window.low.density}"
   }
 
-  "Steel lining to {metres(above.bottom())} m: {reason}."
+  "Steel lining to {metres(above.bottom())} m: {reason}.\n"
 }
 
 fn untested_length(section: Section) -> Int {
@@ -106,6 +192,8 @@ fn untested_length(section: Section) -> Int {
 }
 
 fn verdict(sections: [Section]) -> Text {
+  claim result.starts_with("Verdict: {lining.overall_status(sections).name}")
+
   untested = "{metres(sections.sum(section => untested_length(section)))} m"
   linings = (sections.size - 1).with_noun("lining", "linings")
   match lining.overall_status(sections) {
