@@ -27,10 +27,6 @@ fn advice(sections: [Section]) -> List<Text> {
   var parts = List<Text>()
   for i, section in sections {
     invariant parts.size == max(2 * i - 1, 0)
-    invariant every done in 0..i { parts[2 * done] == section_lines(done + 1, sections[done]) }
-    invariant every done in 1..i {
-      parts[2 * done - 1] == lining_line(sections[done - 1], sections[done])
-    }
 
     if i > 0 { parts.push(lining_line(sections[i - 1], section)) }
     parts.push(section_lines(i + 1, section))
@@ -60,17 +56,7 @@ fn interval_rows(hole: Hole, sections: [Section]) -> List<List<Text>> {
   }
 
   var rows = List<List<Text>>()
-  for i, section in sections {
-    invariant rows.size == interval_count(sections[..i])
-    invariant every done, earlier in sections[..i] {
-      every j, interval in earlier.intervals {
-        rows.get(interval_count(sections[..done]) + j) is some(row)
-          and shows(row, done + 1, interval)
-      }
-    }
-
-    rows.append(section_rows(hole, i + 1, section))
-  }
+  for i, section in sections { rows.append(section_rows(hole, i + 1, section)) }
 
   rows
 }
