@@ -77,6 +77,8 @@ fn run(options: Options) -> Text {
 }
 
 fn main() -> u8 {
+  claim cli.read<Options> called
+  claim after cli.read<Options>(_, _, _, _, _) returned given { run(given) called }
   claim every run(_) returned report_text { result != 0 or io.printed() == report_text.bytes }
   claim if run failed _ { result == 2 and io.with_stdout never called }
 
