@@ -97,6 +97,14 @@ test "a drained layer below a pressured one needs a lining" with scenarios {
   })
 }
 
+test "the azimuth on a row of zeros doesn't turn the stresses below it" with scenarios {
+  with_tool(() => {
+    write_file("s", stress_names + "0,0,0,0,{each(80, 0)}\n2000,50,48,34,80\n")
+    write_file("p", path_names + "0,0,0\n300,0,0\n1200,70,90\n2500,70,90\n")
+    expect report_with().contains("It needs at least 1473 (collapse at 2499.99 m) and at most 1693")
+  })
+}
+
 fn expect_refusal(message: Str) {
   expect run_command(tables) == CommandResult { exit_code: 2, stderr: "borehole: {message}\n" }
 }
