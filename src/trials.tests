@@ -145,7 +145,6 @@ pub fn Trial.overload(self, depth: Int, density: Int, point_count: Int = 360) ->
   water = mix(water_above, water_below, water_part)
   overburden = mix(above.vertical, below.vertical, part)
   min_horizontal = mix(above.min_horizontal, below.min_horizontal, part)
-  half_turns = ((below.azimuth - above.azimuth) / 180.0).round()
   per_density = 9.80665e-8 * vertical
   fluid = F64(density) * per_density
 
@@ -156,7 +155,7 @@ pub fn Trial.overload(self, depth: Int, density: Int, point_count: Int = 360) ->
       vertical: overburden,
       max_horizontal: mix(above.max_horizontal, below.max_horizontal, part),
       min_horizontal,
-      stress_azimuth: mix(above.azimuth, below.azimuth - 180.0 * half_turns, part),
+      stress_azimuth: azimuth_between(above, below, part),
       water,
       inclination: axis.z.acos().to_degrees(),
       azimuth: axis.y.atan2(axis.x).to_degrees(),
@@ -177,6 +176,18 @@ fn neighbours<T: Copy>(readings: [Reading<T>], vertical: F64) -> (T, T, F64) {
   i = readings.find_where(reading => F64(reading.depth) > vertical) else panic("they go deeper")
   (above, below) = (readings[i - 1], readings[i])
   (above.value, below.value, (vertical - F64(above.depth)) / F64(below.depth - above.depth))
+}
+
+// Only a row whose horizontal stresses differ says which way they point.
+fn azimuth_between(above: GroundStress, below: GroundStress, part: F64) -> F64 {
+  match [above, below].filter(row => row.max_horizontal > row.min_horizontal) {
+    [] => 0.0
+    [only] => only.azimuth
+    else => {
+      half_turns = ((below.azimuth - above.azimuth) / 180.0).round()
+      mix(above.azimuth, below.azimuth - 180.0 * half_turns, part)
+    }
+  }
 }
 
 fn mix(a: F64, b: F64, part: F64) -> F64 { a * (1.0 - part) + b * part }
