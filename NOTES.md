@@ -34,5 +34,7 @@
 - Intervals that no density suits form a section of their own, and make the verdict unsafe. That
   includes untested rock whose water needs more than the heaviest fluid, though it stays unknown.
 - Between two rows, the horizontal stresses turn the shorter way, so 170 to 10 degrees is 20.
+- A row whose horizontal stresses are equal, such as a row of zeros, has no direction. Its azimuth is
+  ignored, and the stresses beside it keep the direction of the next row on that side.
 - A path is refused if it reaches the surface again, or reverses between two stations.
 - Depths go up to 100 km, stresses, strengths and pressures to 10,000 MPa, and friction to 80 degrees.

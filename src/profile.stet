@@ -83,11 +83,12 @@ pub fn pressure_at(span: Span<F64>, vertical: F64) -> F64 {
 
 pub fn stress_at(span: Span<GroundStress>, vertical: F64) -> GroundStress {
   (above, below) = (span.above.value, span.below.value)
+  start = if above.has_direction() { above.azimuth } else { below.azimuth }
   GroundStress {
     vertical: span.blend(above.vertical, below.vertical, vertical),
     max_horizontal: span.blend(above.max_horizontal, below.max_horizontal, vertical),
     min_horizontal: span.blend(above.min_horizontal, below.min_horizontal, vertical),
-    azimuth: span.blend(above.azimuth, above.azimuth + twist(span), vertical),
+    azimuth: span.blend(start, start + twist(span), vertical),
   }
 }
 
@@ -98,5 +99,7 @@ pub fn twist_rate(span: Span<GroundStress>) -> F64 {
 
 // A stress is the same after half a turn, so from 170 degrees to 10 is a turn of 20.
 fn twist(span: Span<GroundStress>) -> F64 {
-  (span.below.value.azimuth - span.above.value.azimuth + 90.0).floor_mod(180.0) - 90.0
+  (above, below) = (span.above.value, span.below.value)
+  if not (above.has_direction() and below.has_direction()) { return 0.0 }
+  (below.azimuth - above.azimuth + 90.0).floor_mod(180.0) - 90.0
 }

@@ -15,6 +15,9 @@ pub fn direction(inclination: Inclination, azimuth: Azimuth) -> Direction {
 // direction of the greater horizontal one, in degrees from north.
 pub data GroundStress { vertical: F64, max_horizontal: F64, min_horizontal: F64, azimuth: F64 }
 
+// If the horizontal stresses are equal, every azimuth describes them alike.
+pub fn GroundStress.has_direction(self) -> Bool { @max_horizontal != @min_horizontal }
+
 // A stress tensor in MPa, whose z axis runs along the hole.
 pub data HoleStress { xx: F64, yy: F64, zz: F64, xy: F64, xz: F64, yz: F64 }
 
