@@ -54,3 +54,13 @@ test "rows that don't fit together are refused" {
     == "each station must be farther along the hole than the one before, on line 4"
   expect refusal(() => read_path(path_names)) == "the path needs at least two stations"
 }
+
+test "a quarter turn of the stresses is refused, since neither way round is shorter" {
+  expect refusal(() => read_stresses(stress_names + "5,4,3,2,166.4\n9,4,3,2,{each(76.4, 256.4)}\n"))
+    == "the horizontal stresses turn 90 degrees, so add a row to show which way, on line 3"
+}
+
+test "a quarter turn is accepted at a step, or from a row that has no direction" {
+  rows = each("5,4,3,2,0\n5,4,3,2,90\n", "5,4,2,2,0\n9,4,3,2,90\n", "5,4,3,2,0\n9,4,2,2,90\n")
+  expect refusal(() => read_stresses(stress_names + rows)) == "accepted"
+}
