@@ -33,7 +33,8 @@
   One with no tested rock gets none.
 - Intervals that no density suits form a section of their own, and make the verdict unsafe. That
   includes untested rock whose water needs more than the heaviest fluid, though it stays unknown.
-- Between two rows, the horizontal stresses turn the shorter way, so 170 to 10 degrees is 20.
+- Between two rows, the horizontal stresses turn the shorter way, so 170 to 10 degrees is 20. A
+  turn of exactly 90 has no shorter way, and is refused unless it's a step.
 - A row whose horizontal stresses are equal, such as a row of zeros, has no direction. Its azimuth is
   ignored, and the stresses beside it keep the direction of the next row on that side.
 - A path is refused if it reaches the surface again, or reverses between two stations.

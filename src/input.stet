@@ -2,7 +2,7 @@
 import csv
 import ./cores { CoreTest }
 import ./hole { Hole, Station }
-import ./profile { Profile, Reading }
+import ./profile { Profile, Reading, Span, is_quarter_turn }
 import ./stress { GroundStress }
 import ./units { Azimuth, Inclination, Megapascals }
 import ./wall { FrictionAngle, PoissonRatio, Strength }
@@ -47,7 +47,8 @@ data StressRow {
 StressRow is csv.Csv
 
 pub fn read_stresses(text: Str) -> Profile<GroundStress> {
-  read_table<StressRow>(text).profile(row => Reading {
+  given = read_table<StressRow>(text)
+  stresses = given.profile(row => Reading {
     depth: row.tvd_m.units,
     value: GroundStress {
       vertical: row.vertical_mpa,
@@ -56,6 +57,18 @@ pub fn read_stresses(text: Str) -> Profile<GroundStress> {
       azimuth: row.max_azimuth_deg,
     },
   })
+
+  readings = stresses.readings
+  for i in 1..readings.size {
+    if is_quarter_turn(Span { above: readings[i - 1], below: readings[i] }) {
+      fail given.bad_row(
+        i,
+        "the horizontal stresses turn 90 degrees, so add a row to show which way",
+      )
+    }
+  }
+
+  stresses
 }
 
 data WaterRow { tvd_m: Metres, pressure_mpa: Megapascals }

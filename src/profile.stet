@@ -97,6 +97,11 @@ pub fn twist_rate(span: Span<GroundStress>) -> F64 {
   twist(span).abs().to_radians() / span.thickness()
 }
 
+// Neither way round is the shorter. The tolerance is for azimuths that a float can't hold exactly.
+pub fn is_quarter_turn(span: Span<GroundStress>) -> Bool {
+  span.above.depth < span.below.depth and twist(span).abs().is_near(90.0, 1e-9)
+}
+
 // A stress is the same after half a turn, so from 170 degrees to 10 is a turn of 20.
 fn twist(span: Span<GroundStress>) -> F64 {
   (above, below) = (span.above.value, span.below.value)
