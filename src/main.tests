@@ -97,6 +97,18 @@ test "a drained layer below a pressured one needs a lining" with scenarios {
   })
 }
 
+test "a steady rise in water pressure takes no more linings than it must" with scenarios {
+  with_tool(() => {
+    write_file("c", core_names + "0,3000,120,3,30,0.25\n")
+    write_file("s", stress_names + "0,0,0,0,0\n2000,46,30,27,0\n2300,53,48,46,0\n3000,70,66,63,0\n")
+    write_file("w", "tvd_m,pressure_mpa\n0,0\n2000,20\n2300,42\n3000,57\n")
+    write_file("p", path_names + "0,0,0\n2500,0,0\n")
+    report = run_command("{tables} --jointed {each("--step 1", "")}").stdout
+    expect report.lines().filter_map(line => (try line.strip_prefix("Steel lining to ")).cut(' ').0)
+      == ["2096.00", "2178.00", "2247.00", "2395.00"]
+  })
+}
+
 test "the azimuth on a row of zeros doesn't turn the stresses below it" with scenarios {
   with_tool(() => {
     write_file("s", stress_names + "0,0,0,0,{each(80, 0)}\n2000,50,48,34,80\n")
