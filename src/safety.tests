@@ -1,6 +1,8 @@
 // Sets the ranges of random winding holes against the model of the wall.
 import random
+import ./cores { layer_at }
 import ./intervals { Interval, assess }
+import ./lining
 import ./trials { Trial, deep_trial, short_trial }
 import ./window { Cause }
 
@@ -83,4 +85,25 @@ test "in a deep hole, a range keeps its margin across steps and joints, and each
 
   expect counts.all(count => count > 20)
   expect Cause.all.all(cause => causes.has(cause) or cause == :empty_hole)
+}
+
+test "a section goes on until no density that suits it would last another metre" {
+  set_time_limit(120s)
+  var rng = random.new(6), lining_count = 0
+  for _ in 0..30 {
+    Trial { site, settings, step, .. } = deep_trial(edit rng)
+    for section in lining.plan(assess(site, settings, step)) {
+      if section.window.is_empty() or section.bottom() == site.hole.planned_depth { continue }
+      lining_count += 1
+      var window = section.window
+      for depth in section.bottom()..min(section.bottom() + 100, site.hole.planned_depth) {
+        layer = layer_at(site.tests, site.hole.level_at(depth))
+        window = window.overlap(site.window_at(depth, layer, settings))
+      }
+
+      expect window.is_empty()
+    }
+  }
+
+  expect lining_count > 30
 }
