@@ -24,10 +24,11 @@
 
 - Each centimetre of hole belongs to the rock at its middle, so a layer's edge is placed to the
   nearest centimetre, and no layer or gap is too thin to be reported.
-- An interval ends at each edge of a test, at each multiple of `--step`, and where its range runs out.
-  That last place is found to within a metre, and errs toward unsafe.
+- An interval ends at each edge of a test, at each multiple of `--step`, and where its section's range
+  runs out. That last place is found to within a metre, and errs on the cautious side.
 - Ranges are rounded inward to whole kg/m3, and include both ends.
-- Each section goes as deep as it can, so a lining is at the deepest end of an interval that works.
+- Each section goes as deep as it can, whatever `--step` is. So the range of a section that ends in a
+  gradual change may be only a few kg/m3 wide, beyond the margin.
 - The recommended density is the one in the section's range that's nearest to water's 1000 kg/m3.
 - A section with some untested rock is unknown, but still gets a density for its tested intervals.
   One with no tested rock gets none.

@@ -85,7 +85,9 @@ pub spec fn is_widest(site: Site, settings: Settings, interval: Interval) -> Boo
   }
 }
 
-// Intervals end at each layer's edge, at each multiple of `step`, and where the range runs out.
+// Intervals end at each layer's edge, at each multiple of `step`, and where the range of the
+// unlined hole runs out. Linings go between intervals, so that last rule keeps `step` from moving
+// them.
 pub fn assess(site: Site, settings: Settings, step: Step) -> List<Interval> {
   claim if succeeds { covers_exactly(result, site.hole.planned_depth) }
   claim if succeeds {
@@ -107,9 +109,17 @@ pub fn assess(site: Site, settings: Settings, step: Step) -> List<Interval> {
   claim if fails Unjudged(unjudged) { site.has_problem(unjudged) }
 
   var intervals = List<Interval>(), top: Depth = 0
+  var unlined = Window.of_fluids(settings.heaviest)
   while top < site.hole.planned_depth {
     stretch = assess_stretch(site, top, settings)
-    add(edit intervals, stretch, step)
+    if unlined.can_join(stretch.window) {
+      unlined = unlined.overlap(stretch.window)
+      add(edit intervals, stretch, step)
+    } else {
+      unlined = stretch.window
+      intervals.push(stretch)
+    }
+
     top = stretch.bottom
   }
 
@@ -129,7 +139,6 @@ fn can_extend(last: Interval, stretch: Interval, step: Step) -> Bool {
   stretch.top % (step * 100) != 0
     and stretch.layer == last.layer
     and stretch.is_tested == last.is_tested
-    and last.window.can_join(stretch.window)
 }
 
 // A stretch is short enough to be judged by its first and last centimetres. If nothing turns,
