@@ -1,6 +1,6 @@
 #!/bin/sh
-# A scratch test gives a strength for each centimetre of core. A log of 5 km has to take seconds, and
-# give the advice that the same rock gives as one row.
+# Logs can have a row for each centimetre, as a scratch test on core does. With all four tables that
+# dense, a run has to take seconds, and give the advice that the same site gives in a few rows.
 set -eu
 
 advise() {
@@ -17,9 +17,26 @@ printf '%s\n' md_m,inclination_deg,azimuth_deg 0,0,0 1000,0,0 > path.csv
 advise > expected
 grep -q '^Verdict: safe' expected
 
+# The tests are out of order, and a stronger one overlaps them all.
 awk -v names=$cores 'BEGIN {
-  print names
-  for (i = 0; i < 500000; i++) printf "%.2f,%.2f,12,1,30,0.25\n", i / 100, (i + 1) / 100
+  print names "\n0,5000,40,3,30,0.25"
+  for (i = 0; i < 500000; i++) {
+    top = i * 7919 % 500000
+    printf "%.2f,%.2f,12,1,30,0.25\n", top / 100, (top + 1) / 100
+  }
 }' > cores.csv
+awk -v names=$stresses 'BEGIN {
+  print names
+  for (i = 0; i <= 500000; i++)
+    printf "%.2f,%.5f,%.5f,%.5f,0\n", i / 100, i * 0.00025, i * 0.00022, i * 0.00018
+}' > stresses.csv
+awk 'BEGIN {
+  print "tvd_m,pressure_mpa"
+  for (i = 0; i <= 500000; i++) printf "%.2f,%.4f\n", i / 100, i * 0.0001
+}' > water.csv
+awk 'BEGIN {
+  print "md_m,inclination_deg,azimuth_deg"
+  for (i = 0; i <= 100000; i++) printf "%.2f,0,0\n", i / 100
+}' > path.csv
 advise > found
 diff expected found
