@@ -8,15 +8,15 @@ fn layer(top: Int, bottom: Int, take tests: List<CoreTest>) -> Layer {
 }
 
 test "a layer ends wherever a test begins or ends, whatever order they're in" {
-  tests = [deep, shallow, thin]
-  expect layer_at(tests, 99) == layer(0, 100, [])
-  expect layer_at(tests, 100) == layer(100, 200, [shallow])
-  expect layer_at(tests, 200) == layer(200, 201, [shallow, thin])
-  expect layer_at(tests, 299) == layer(201, 300, [shallow])
-  expect layer_at(tests, 300) == layer(300, 500, [])
-  expect layer_at(tests, 900) == layer(900, underground.bottom, [])
+  layers = layers_in(underground, [deep, shallow, thin])
+  expect layer_at(layers, 99) == layer(0, 100, [])
+  expect layer_at(layers, 100) == layer(100, 200, [shallow])
+  expect layer_at(layers, 200) == layer(200, 201, [shallow, thin])
+  expect layer_at(layers, 299) == layer(201, 300, [shallow])
+  expect layer_at(layers, 300) == layer(300, 500, [])
+  expect layer_at(layers, 900) == layer(900, underground.bottom, [])
 }
 
 test "with no tests, all the rock is one untested layer" {
-  expect layer_at([], 7) == Layer { band: underground, tests: [] }
+  expect layer_at(layers_in(underground, []), 7) == Layer { band: underground, tests: [] }
 }

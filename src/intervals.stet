@@ -2,7 +2,7 @@
 import ./cores { Layer, is_tested }
 import ./profile
 import ./site { Settings, Site, Unjudged }
-import ./units { Band, Depth }
+import ./units { Band, Depth, underground }
 import ./window { Window }
 
 // The hole from the measured depth `top` down to `bottom`, which stays in one layer.
@@ -108,10 +108,11 @@ pub fn assess(site: Site, settings: Settings, step: Step) -> List<Interval> {
 
   claim if fails Unjudged(unjudged) { site.has_problem(unjudged) }
 
+  layers = cores.layers_in(underground, site.tests)
   var intervals = List<Interval>(), top: Depth = 0
   var unlined = Window.of_fluids(settings.heaviest)
   while top < site.hole.planned_depth {
-    stretch = assess_stretch(site, top, settings)
+    stretch = assess_stretch(site, layers, top, settings)
     if unlined.can_join(stretch.window) {
       unlined = unlined.overlap(stretch.window)
       add(edit intervals, stretch, step)
@@ -145,7 +146,8 @@ fn can_extend(last: Interval, stretch: Interval, step: Step) -> Bool {
 // that's exact: the stresses and the fluid's pressure all change linearly along it, and the
 // stresses that rock withstands are a convex set. So a stretch ends at each reading and station,
 // turns little, and never goes deeper or shallower than its ends.
-fn assess_stretch(site: Site, top: Depth, settings: Settings) -> Interval {
+fn assess_stretch(site: Site, layers: [Layer], top: Depth, settings: Settings) -> Interval {
+  proved require cores.divides(layers, underground, site.tests)
   proved require top < site.hole.planned_depth
   claim if succeeds { top == result.top < result.bottom <= site.hole.planned_depth }
   claim if succeeds { is_marked_truly(site, result) }
@@ -164,7 +166,7 @@ fn assess_stretch(site: Site, top: Depth, settings: Settings) -> Interval {
   claim if fails Unjudged(unjudged) { site.has_problem(unjudged) }
 
   level = site.hole.level_at(top)
-  layer = cores.layer_at(site.tests, level)
+  layer = cores.layer_at(layers, level)
   first = site.window_at(top, layer, settings)
   bottom = stretch_bottom(site, top, layer.band)
   window = first.overlap(site.window_at(bottom - 1, layer, settings))

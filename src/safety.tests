@@ -1,9 +1,10 @@
 // Sets the ranges of random winding holes against the model of the wall.
 import random
-import ./cores { layer_at }
+import ./cores { layer_at, layers_in }
 import ./intervals { Interval, assess }
 import ./lining
 import ./trials { Trial, deep_trial, short_trial }
+import ./units { underground }
 import ./window { Cause }
 
 test "a safe range holds every centimetre of its interval, and is no narrower than it must be" {
@@ -92,12 +93,13 @@ test "a section goes on until no density that suits it would last another metre"
   var rng = random.new(6), lining_count = 0
   for _ in 0..30 {
     Trial { site, settings, step, .. } = deep_trial(edit rng)
+    layers = layers_in(underground, site.tests)
     for section in lining.plan(assess(site, settings, step)) {
       if section.window.is_empty() or section.bottom() == site.hole.planned_depth { continue }
       lining_count += 1
       var window = section.window
       for depth in section.bottom()..min(section.bottom() + 100, site.hole.planned_depth) {
-        layer = layer_at(site.tests, site.hole.level_at(depth))
+        layer = layer_at(layers, site.hole.level_at(depth))
         window = window.overlap(site.window_at(depth, layer, settings))
       }
 

@@ -2,7 +2,7 @@ import ./hole { Station }
 import ./samples { core, no_margin, upright_site, water }
 
 fn limits(site: Site, depth: Depth, settings: Settings = no_margin) -> Text {
-  layer = cores.layer_at(site.tests, site.hole.level_at(depth))
+  layer = cores.layer_at(cores.layers_in(units.underground, site.tests), site.hole.level_at(depth))
   Window { low, high } = site.window_at(depth, layer, settings)
   "{low.cause.name} {low.density}, {high.cause.name} {high.density}"
 }
