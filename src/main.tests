@@ -140,6 +140,14 @@ test "bad input is refused with its file, and no report" with scenarios {
   })
 }
 
+test "a second table of cores doesn't quietly replace the first" with scenarios {
+  with_tool(() => {
+    write_file("weak", core_names + "500,600,0,0,10,0.25\n")
+    expect run_command("--cores weak {tables}")
+      == CommandResult { exit_code: 2, stderr: "borehole: --cores was given twice (see --help)\n" }
+  })
+}
+
 test "a damaged table gives a report or a refusal" (which: u8, position: u16, byte: u8)
     with scenarios {
   with_tool(() => {
