@@ -40,3 +40,4 @@
   ignored, and the stresses beside it keep the direction of the next row on that side.
 - A path is refused if it reaches the surface again, or reverses between two stations.
 - Depths go up to 100 km, stresses, strengths and pressures to 10,000 MPa, and friction to 80 degrees.
+- An option that's given twice is refused. Tests from several old holes go in one table.

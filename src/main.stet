@@ -82,7 +82,7 @@ fn main() -> u8 {
   claim every run(_) returned report_text { result != 0 or io.printed() == report_text.bytes }
   claim if run failed _ { result == 2 and io.with_stdout never called }
 
-  options = cli.read<Options>("borehole") catch e { return cli.report(e) }
+  options = cli.read<Options>("borehole", reject_repeats: true) catch e { return cli.report(e) }
   output = run(options) catch e {
     return io.report(2, "borehole: {system.unquoted_line(e.message)}")
   }
