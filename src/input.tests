@@ -64,3 +64,10 @@ test "a quarter turn is accepted at a step, or from a row that has no direction"
   rows = each("5,4,3,2,0\n5,4,3,2,90\n", "5,4,2,2,0\n9,4,3,2,90\n", "5,4,3,2,0\n9,4,2,2,90\n")
   expect refusal(() => read_stresses(stress_names + rows)) == "accepted"
 }
+
+test "other columns may share a name, but one that's read may not" {
+  expect refusal(() => read_water("tvd_m,unit,pressure_mpa,{each("unit", "Unit")}\n5,m,1,MPa\n"))
+    == "accepted"
+  expect refusal(() => read_water("tvd_m,pressure_mpa,{each("tvd_m", " TVD_m")}\n5,1,6\n"))
+    == "two columns have the same name, on line 1"
+}
