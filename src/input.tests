@@ -1,3 +1,5 @@
+import random
+
 const core_names = "top_tvd_m,bottom_tvd_m,ucs_mpa,tensile_mpa,friction_deg,poisson\n"
 const stress_names = "tvd_m,vertical_mpa,max_horizontal_mpa,min_horizontal_mpa,max_azimuth_deg\n"
 const path_names = "md_m,inclination_deg,azimuth_deg\n"
@@ -70,4 +72,27 @@ test "other columns may share a name, but one that's read may not" {
     == "accepted"
   expect refusal(() => read_water("tvd_m,pressure_mpa,{each("tvd_m", " TVD_m")}\n5,1,6\n"))
     == "two columns have the same name, on line 1"
+}
+
+// As they're written in the file. Some resemble the columns that are read, or each other.
+const other_cells: List<Text> = [
+  "", " ", "note", "Note ", "0", "1", "1 note", "tvd", "\"tvd_m,\"", "\"4\"\" core\"",
+  "\"two\nlines\"",
+]
+
+test "other columns change nothing, whatever they hold and wherever they are" {
+  var rng = random.new(7)
+  for _ in 0..500 {
+    var rows: List<List<Text>> = [["tvd_m", "Pressure_MPa"], ["5", "1"], ["9", "2"], ["7", "3"]]
+    for _ in 0..rng.below(6) {
+      column = rng.below(rows[0].size + 1)
+      for edit row in rows { row.insert(column, other_cells[rng.below(other_cells.size)]) }
+    }
+
+    lines = rows.map(row => row.join(",") + "\n")
+    good = lines[..3].join("")
+    expect read_water(good).readings
+      == [Reading { depth: 500, value: 1.0 }, Reading { depth: 900, value: 2.0 }]
+    expect refusal(() => read_water(good + lines[3])).ends_with("on line {good.count("\n") + 1}")
+  }
 }
