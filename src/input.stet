@@ -102,12 +102,12 @@ pub fn read_path(text: Str) -> Hole {
 data Table<Row> { rows: List<Row>, lines: List<Int> }
 
 fn read_table<Row: csv.Csv + Owned>(text: Str) -> Table<Row> {
-  var reader = csv.named_reader(text, ',') catch e { fail BadTable { message: "{e}" } }
-  reader.rename_columns(name => name.trim().lower_ascii()) catch e {
-    fail BadTable { message: "{e}" }
-  }
+  wanted = csv.column_names<Row>()
+  numbered = number_other_columns(text, wanted) catch e { fail BadTable { message: "{e}" } }
+  var reader = csv.named_reader(numbered, ',') catch e { fail BadTable { message: "{e}" } }
+  reader.rename_columns(name => plain_name(name)) catch e { fail BadTable { message: "{e}" } }
 
-  missing = csv.column_names<Row>().filter(name => not reader.names.has(name)).join(", ")
+  missing = wanted.filter(name => not reader.names.has(name)).join(", ")
   if not missing.is_empty() {
     fail BadTable { message: "the first row has to name {missing}" }
   }
@@ -124,6 +124,22 @@ fn read_table<Row: csv.Csv + Owned>(text: Str) -> Table<Row> {
   }
 
   Table { rows, lines }
+}
+
+fn plain_name(heading: Str) -> Text { heading.trim().lower_ascii() }
+
+// The reader refuses any two columns that share a name, so this tells apart those that aren't read.
+// Each keeps its heading, since a line break in one counts toward the line numbers.
+fn number_other_columns(text: Str, wanted: [Text]) -> Text {
+  var reader = csv.reader(text, ','), changes = List<csv.Change>()
+  if not reader.next() { return text }
+  for i, heading in reader.row {
+    if not wanted.has(plain_name(heading)) {
+      changes.push(:set(reader.row_number, i, "{i} {heading}"))
+    }
+  }
+
+  csv.with_changes(text, csv.Writer.for_programs(','), changes)
 }
 
 fn Table.bad_row<Row>(self, index: Int, problem: Str) -> BadTable {
