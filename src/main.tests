@@ -140,6 +140,18 @@ test "bad input is refused with its file, and no report" with scenarios {
   })
 }
 
+test "a bad option is refused, with no report" with scenarios {
+  with_tool(() => {
+    (option, message) = each(
+      ("--step 0", "--step must be 1 to 100000"),
+      ("--margin -1", "--margin must be 0 to 13500"),
+      ("--joints", "unknown option --joints"),
+    )
+    expect run_command("{tables} {option}")
+      == CommandResult { exit_code: 2, stderr: "borehole: {message} (see --help)\n" }
+  })
+}
+
 test "a second table of cores doesn't quietly replace the first" with scenarios {
   with_tool(() => {
     write_file("weak", core_names + "500,600,0,0,10,0.25\n")

@@ -5,7 +5,7 @@ import ./intervals { Interval, assess }
 import ./lining
 import ./trials { Trial, deep_trial, short_trial }
 import ./units { underground }
-import ./window { Cause }
+import ./window { Cause, Window }
 
 test "a safe range holds every centimetre of its interval, and is no narrower than it must be" {
   set_time_limit(120s)
@@ -88,24 +88,36 @@ test "in a deep hole, a range keeps its margin across steps and joints, and each
   expect Cause.all.all(cause => causes.has(cause) or cause == :empty_hole)
 }
 
-test "a section goes on until no density that suits it would last another metre" {
-  set_time_limit(120s)
-  var rng = random.new(6), lining_count = 0
-  for _ in 0..30 {
-    Trial { site, settings, step, .. } = deep_trial(edit rng)
-    layers = layers_in(underground, site.tests)
-    for section in lining.plan(assess(site, settings, step)) {
-      if section.window.is_empty() or section.bottom() == site.hole.planned_depth { continue }
-      lining_count += 1
-      var window = section.window
-      for depth in section.bottom()..min(section.bottom() + 100, site.hole.planned_depth) {
-        layer = layer_at(layers, site.hole.level_at(depth))
-        window = window.overlap(site.window_at(depth, layer, settings))
-      }
+// Returns the densities in the window that suit every centimetre from `top` to `bottom`.
+fn narrowed(trial: Trial, window: Window, top: Int, bottom: Int) -> Window {
+  Trial { site, settings, .. } = trial
+  layers = layers_in(underground, site.tests)
+  var left = window
+  for depth in max(top, 0)..min(bottom, site.hole.planned_depth) {
+    layer = layer_at(layers, site.hole.level_at(depth))
+    left = left.overlap(site.window_at(depth, layer, settings))
+  }
 
-      expect window.is_empty()
+  left
+}
+
+test "a section goes on until its range runs out, and one with no range until there is one" {
+  set_time_limit(120s)
+  var rng = random.new(6), lining_count = 0, unsafe_count = 0
+  for _ in 0..30 {
+    trial = deep_trial(edit rng)
+    for section in lining.plan(assess(trial.site, trial.settings, trial.step)) {
+      bottom = section.bottom()
+      if section.window.is_empty() {
+        unsafe_count += 1
+        any_fluid = Window.of_fluids(trial.settings.heaviest)
+        expect narrowed(trial, any_fluid, bottom - 100, bottom).is_empty()
+      } else if bottom < trial.site.hole.planned_depth {
+        lining_count += 1
+        expect narrowed(trial, section.window, bottom, bottom + 100).is_empty()
+      }
     }
   }
 
-  expect lining_count > 30
+  expect lining_count > 30 and unsafe_count > 20
 }
