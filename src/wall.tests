@@ -92,3 +92,9 @@ test "any input gives numbers" (
   found = failure_pressures(ground.onto_hole(direction(inclination, 30.0)), water, strength)
   expect not (found.collapse.is_nan() or found.fracture.is_nan() or found.shear.is_nan())
 }
+
+test "a hole that's all but upright cracks as an upright one does, with no stress along it" {
+  unloaded = Case { ..upright, vertical: 0.0, water: 0.0, tensile: 0.0, poisson: 0.0 }
+  case = Case { ..unloaded, inclination: each(0.0, 1e-200, 5.0688218036307564e-219) }
+  expect solve(case).fracture.is_near(3.0 * 35.0 - 45.0, 1e-6)
+}
