@@ -98,3 +98,29 @@ test "a hole that's all but upright cracks as an upright one does, with no stres
   case = Case { ..unloaded, inclination: each(0.0, 1e-200, 5.0688218036307564e-219) }
   expect solve(case).fracture.is_near(3.0 * 35.0 - 45.0, 1e-6)
 }
+
+// Returns a limit of the range from 0 to `greatest`, a value whose square underflows, or any value.
+fn extreme(edit rng: random.Rng, greatest: F64) -> F64 {
+  [0.0, 0.0, 5e-324, 1e-200, greatest, greatest * rng.float()][rng.below(6)]
+}
+
+test "extreme inputs give numbers, in any combination" {
+  var rng = random.new(8)
+  for _ in 0..5000 {
+    found = solve(Case {
+      vertical: extreme(edit rng, 10_000.0),
+      max_horizontal: extreme(edit rng, 10_000.0),
+      min_horizontal: extreme(edit rng, 10_000.0),
+      stress_azimuth: extreme(edit rng, 360.0),
+      water: extreme(edit rng, 10_000.0),
+      inclination: extreme(edit rng, 180.0),
+      azimuth: extreme(edit rng, 360.0),
+      compressive: extreme(edit rng, 10_000.0),
+      tensile: extreme(edit rng, 10_000.0),
+      friction: extreme(edit rng, 80.0),
+      poisson: extreme(edit rng, 0.5),
+    })
+
+    expect not (found.collapse.is_nan() or found.fracture.is_nan() or found.shear.is_nan())
+  }
+}
