@@ -50,8 +50,9 @@ data Point { hoop: F64, axial: F64, shear: F64 }
 fn cracking_overbalance(point: Point, tensile: F64) -> F64 {
   reserve = point.axial + tensile
   if reserve < 0.0 { return -F64.infinity() }
-  if point.shear == 0.0 { return point.hoop + tensile }
-  point.hoop + tensile - point.shear * point.shear / reserve
+  shear_squared = point.shear * point.shear  // This may be 0 even if the shear isn't.
+  if shear_squared == 0.0 { return point.hoop + tensile }
+  point.hoop + tensile - shear_squared / reserve
 }
 
 // Mohr-Coulomb: no principal stress may exceed `strength + slope * another`. The radial stress is
