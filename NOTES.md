@@ -9,6 +9,18 @@
   one to recommend. Ranges stay 30 kg/m3 clear of each limit, and `--margin` changes that.
 - **Does water count where the rock is untested?** We assume so. Such an interval is still unknown,
   but a fluid that's known to let its water in is never recommended, even if that takes a lining.
+- **Is there a lightest fluid?** We assume not. Dry rock that cracks easily can be called safe at
+  30 to 31 kg/m3, which only air or foam could meet. A `--lightest` would call it unsafe instead.
+- **How narrow a range is worth drilling in?** We assume any, since the margin is already outside it.
+  So a section goes on until its range runs out, which takes the fewest linings, and where the ground
+  changes gradually that may leave it a few kg/m3. A larger `--margin` leaves more room.
+- **Which way do the stresses make a quarter turn?** Between rows that are exactly 90 degrees apart,
+  the two ways can differ by 180 kg/m3, so the table is refused until a row shows the way. The
+  alternative is to judge both ways, and give the range that suits both.
+- **Do peaks of a few centimetres matter?** We assume not. Each centimetre is judged at its middle,
+  so a peak at a row is missed by half a centimetre of its slope, which rule 4 doesn't allow for. At
+  1000 m, water that rises 5 MPa in 10 cm and falls again is taken as 25 kg/m3 too low, and in 1 cm
+  as 255 too low. A peak that's written with a flat top of 1 cm is judged in full.
 
 ## Rules that must always hold
 
@@ -27,8 +39,7 @@
 - An interval ends at each edge of a test, at each multiple of `--step`, and where its section's range
   runs out. That last place is found to within a metre, and errs on the cautious side.
 - Ranges are rounded inward to whole kg/m3, and include both ends.
-- Each section goes as deep as it can, whatever `--step` is. So the range of a section that ends in a
-  gradual change may be only a few kg/m3 wide, beyond the margin.
+- Each section goes as deep as it can, whatever `--step` is.
 - The recommended density is the one in the section's range that's nearest to water's 1000 kg/m3.
 - A section with some untested rock is unknown, but still gets a density for its tested intervals.
   One with no tested rock gets none.
