@@ -33,12 +33,3 @@ pub fn Band.has(self, level: Int) -> Bool { @top <= level < @bottom }
 pub fn Band.overlap(self, other: Band) -> Band {
   Band { top: max(@top, other.top), bottom: min(@bottom, other.bottom) }
 }
-
-// Cuts the band at a vertical depth, and returns the part on the same side as `level`.
-pub fn Band.cut_at(self, depth: Int, level: Int) -> Band {
-  if depth <= level {
-    Band { top: max(@top, depth), bottom: @bottom }
-  } else {
-    Band { top: @top, bottom: min(@bottom, depth) }
-  }
-}
