@@ -1,10 +1,11 @@
-// Reads the four CSV tables. Columns are found by name, and any others are ignored.
+// Reads the CSV tables. Columns are found by name, and any others are ignored.
 import csv
+import ./beds { Beds, Run }
 import ./cores { CoreTest }
 import ./hole { Hole, Station }
 import ./profile { Profile, Reading, Span, is_quarter_turn }
 import ./stress { GroundStress }
-import ./units { Azimuth, Inclination, Megapascals }
+import ./units { Azimuth, Depth, Inclination, Megapascals }
 import ./wall { FrictionAngle, PoissonRatio, Strength }
 
 pub data BadTable { message: Text }
@@ -95,6 +96,60 @@ pub fn read_path(text: Str) -> Hole {
   Hole(stations) catch e {
     if e.problem is :too_few { fail BadTable { message: e.problem.message } }
     fail path.bad_row(e.index, e.problem.message)
+  }
+}
+
+data LayerRow {
+  name: Text,
+  old_top_md_m: Metres?,
+  old_bottom_md_m: Metres?,
+  new_top_tvd_m: Metres?,
+  new_bottom_tvd_m: Metres?,
+}
+
+LayerRow is csv.Csv
+
+const past_old_end = "this goes beyond the end of the old path"
+
+// `old_end` is the old hole's length.
+pub fn read_layers(text: Str, old_end: Depth) -> Beds {
+  given = read_table<LayerRow>(text)
+  var rows = List<beds.Row>()
+  for i, row in given.rows {
+    rows.push(layer_row(row, old_end) catch e { fail given.bad_row(i, e.message) })
+  }
+
+  Beds(rows) catch e {
+    fail given.bad_row(e.second, "this overlaps line {given.lines[e.first]} {e.clash.message}")
+  }
+}
+
+fn layer_row(row: LayerRow, old_end: Depth) -> beds.Row {
+  if row.name.is_blank() { fail BadTable { message: "name is blank" } }
+  if row.name.chars.any(c => is_line_break(c)) {
+    fail BadTable { message: "name has a line break" }
+  }
+
+  old_depths = depth_pair(row.old_top_md_m, row.old_bottom_md_m, "old_top_md_m", "old_bottom_md_m")
+  new_depths =
+    depth_pair(row.new_top_tvd_m, row.new_bottom_tvd_m, "new_top_tvd_m", "new_bottom_tvd_m")
+  if old_depths is none and new_depths is none {
+    fail BadTable { message: "a layer needs old depths, new depths or both" }
+  }
+
+  if old_depths is some(run) and run.bottom > old_end { fail BadTable { message: past_old_end } }
+  beds.Row { name: row.name, old_depths, new_depths }
+}
+
+// From line feed to carriage return, and Unicode's next line, line and paragraph separators.
+fn is_line_break(c: Char) -> Bool { Int(c) is 0x0a..=0x0d | 0x85 | 0x2028 | 0x2029 }
+
+fn depth_pair(top: Metres?, bottom: Metres?, top_name: Str, bottom_name: Str) -> Run? {
+  match (top, bottom) {
+    (none, none) => none
+    (some(upper), some(lower)) if upper < lower => Run { top: upper.units, bottom: lower.units }
+    (some(_), some(_)) => fail BadTable { message: "{bottom_name} must be deeper than {top_name}" }
+    else => fail BadTable { message: "give both {top_name} and {bottom_name}, or neither" }
   }
 }
 

@@ -96,3 +96,50 @@ test "other columns change nothing, whatever they hold and wherever they are" {
     expect refusal(() => read_water(good + lines[3])).ends_with("on line {good.count("\n") + 1}")
   }
 }
+
+const layer_names = "name,old_top_md_m,old_bottom_md_m,new_top_tvd_m,new_bottom_tvd_m\n"
+
+test "layers come in any order, and either pair of depths may be blank" {
+  rows = " grey shale ,2,3,7,9.5\ncoal,3,4, ,\n,,,,\ndolerite,,,5,7\n"
+  expect read_layers(layer_names + rows, 400).all == [
+    beds.Bed { name: "dolerite", old_depths: none, new_depths: Run { top: 500, bottom: 700 } },
+    beds.Bed {
+      name: "grey shale",
+      old_depths: Run { top: 200, bottom: 300 },
+      new_depths: Run { top: 700, bottom: 950 },
+    },
+  ]
+}
+
+// The old hole is 100 m long.
+fn layer_refusal(rows: Str) -> Text { refusal(() => read_layers(layer_names + rows, 10_000)) }
+
+test "a layer's depths come in pairs, and stay within the old hole" {
+  expect layer_refusal("a,5,{each(5, 4)},1,2")
+    == "old_bottom_md_m must be deeper than old_top_md_m, on line 2"
+  expect layer_refusal("a,1,2,5,5")
+    == "new_bottom_tvd_m must be deeper than new_top_tvd_m, on line 2"
+  expect layer_refusal("a,{each("1,", ",1")},1,2")
+    == "give both old_top_md_m and old_bottom_md_m, or neither, on line 2"
+  expect layer_refusal("a,1,2,1,")
+    == "give both new_top_tvd_m and new_bottom_tvd_m, or neither, on line 2"
+  expect layer_refusal("a,,,,") == "a layer needs old depths, new depths or both, on line 2"
+  expect layer_refusal("a,1,2,-1,2") == "new_top_tvd_m: must be from 0 to 100000 m, on line 2"
+  expect layer_refusal("a,1,100,1,500") == "accepted"
+  expect layer_refusal("a,1,100.01,{each("1,2", ",")}")
+    == "this goes beyond the end of the old path, on line 2"
+}
+
+test "a layer's name is one line that isn't blank" {
+  expect layer_refusal("{each("", "  ", "\u{a0}")},1,2,1,2") == "name is blank, on line 2"
+  expect layer_refusal("\"{each("a\nb", "a\r", "\na", "a\u{2028}b")}\",1,2,1,2")
+    == "name has a line break, on line 2"
+}
+
+test "layers may touch, and may only overlap where one is repeated from the old hole" {
+  expect layer_refusal("a,0,5,0,5\nb,5,9,5,9\na,1,3,9,12") == "accepted"
+  expect layer_refusal("a,5,9,4.99,9\n\n{each("a", "b")},0,5,0,5")
+    == "this overlaps line 2 at the new site, on line 4"
+  expect layer_refusal("a,0,9,0,5\na,1,2,5,6\n{each("b", "A")},8.99,12,,")
+    == "this overlaps line 2 in the old hole, and has another name, on line 4"
+}
