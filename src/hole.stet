@@ -1,5 +1,6 @@
-// The planned hole, which follows a circular arc from each survey station to the next (the minimum
-// curvature method). A "measured" depth runs along the hole, and a "vertical" one straight down.
+// A hole, planned or old, which follows a circular arc from each survey station to the next (the
+// minimum curvature method). A "measured" depth runs along the hole, and a "vertical" one straight
+// down.
 import ./stress { Direction, direction }
 import ./units { Azimuth, Depth, Inclination }
 
@@ -55,6 +56,12 @@ fn Leg.vertical_after(self, length: F64) -> F64 {
   @vertical_top + @direction_after(length / 2.0).z * chord
 }
 
+// Returns the inward direction this far along the leg.
+fn Leg.inward_after(self, length: F64) -> Direction {
+  turn = @curvature * length
+  @inward.scale(turn.cos()) - @heading.scale(turn.sin())
+}
+
 // Each centimetre of hole is named by the measured depth of its top, and judged at its middle.
 fn Leg.length_to(self, depth: Int) -> F64 { F64(depth - @top) + 0.5 }
 
@@ -103,4 +110,34 @@ pub fn Hole.level_at(self, depth: Int) -> Int {
 pub fn Hole.vertical_at_edge(self, depth: Depth) -> F64 {
   leg = @leg_at(min(depth, @planned_depth - 1))
   leg.vertical_after(F64(depth - leg.top))
+}
+
+// Returns the part between two measured depths, as a hole that starts at the first. Its vertical
+// depths are added up afresh, since the thickness of a part that's thin or nearly level would be
+// lost in the difference of two large ones.
+pub fn Hole.between(self, top: Depth, bottom: Depth) -> Hole {
+  require top < bottom <= @planned_depth
+
+  var legs = List<Leg>(), vertical = 0.0, rounded_off = 0.0
+  for leg in @legs[@legs.partition_point(leg => leg.bottom <= top)..] {
+    if leg.top >= bottom { break }
+    skipped = F64(max(top - leg.top, 0))
+    piece = Leg {
+      top: max(leg.top, top) - top,
+      bottom: min(leg.bottom, bottom) - top,
+      curvature: leg.curvature,
+      vertical_top: 0.0,
+      heading: leg.direction_after(skipped),
+      inward: leg.inward_after(skipped),
+    }
+
+    legs.push(Leg { ..piece, vertical_top: vertical })
+
+    // This is Kahan's summation, whose error doesn't grow with the number of stations.
+    fall = piece.vertical_after(F64(piece.bottom - piece.top)) + rounded_off
+    rounded_off = fall - ((vertical + fall) - vertical)
+    vertical += fall
+  }
+
+  Hole { planned_depth: bottom - top, legs }
 }

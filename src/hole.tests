@@ -59,3 +59,20 @@ test "a path that doesn't describe a hole is refused" {
 
   expect Hole([start, station(9, 180.0)]) fails BadStation { index: 1, problem: :reverses }
 }
+
+test "a part of a hole sinks as the whole does there" (ends: [(Inclination, Azimuth); 2]) {
+  stations = [
+    station(0, 10.0),
+    station(300, ends[0].0, ends[0].1),
+    station(901, ends[1].0, ends[1].1),
+  ]
+  hole = Hole(stations) catch BadStation { problem: :reverses, .. } { return }
+  for (top, bottom) in [(0, 901), (120, 300), (300, 301), (299, 700), (450, 901)] {
+    piece = hole.between(top, bottom)
+    expect piece.planned_depth == bottom - top
+    for depth in top..=bottom {
+      fall = hole.vertical_at_edge(depth) - hole.vertical_at_edge(top)
+      expect piece.vertical_at_edge(depth - top).is_near(fall, 1e-4)
+    }
+  }
+}
