@@ -1,5 +1,5 @@
-// The strength tests on the old hole's core. Its layers are taken to lie flat, so a test applies to
-// the new hole wherever that is at the same vertical depth.
+// The strength tests, at their depths at the new site. Its layers are taken to lie flat, so a test
+// applies to the new hole wherever that is at the same vertical depth.
 import ./units { Band, Depth, underground }
 import ./wall { Strength }
 

@@ -2,7 +2,7 @@
 // minimum curvature method). A "measured" depth runs along the hole, and a "vertical" one straight
 // down.
 import ./stress { Direction, direction }
-import ./units { Azimuth, Depth, Inclination }
+import ./units { Azimuth, Depth, Inclination, max_depth }
 
 pub data Station { depth: Depth, inclination: Inclination, azimuth: Azimuth }
 
@@ -80,6 +80,12 @@ pub fn Hole.new(stations: [Station]) -> Hole {
   }
 
   Hole { planned_depth: stations[stations.size - 1].depth, legs }
+}
+
+// No depth that can be given is beyond its end.
+pub fn Hole.straight_down() -> Hole {
+  top = Station { depth: 0, inclination: 0.0, azimuth: 0.0 }
+  Hole([top, Station { ..top, depth: max_depth }]) catch _ { panic("those stations make a hole") }
 }
 
 // Returns the leg that holds the centimetre at this measured depth.

@@ -1,6 +1,7 @@
 // Reads the CSV tables. Columns are found by name, and any others are ignored.
 import csv
 import ./beds { Beds, Run }
+import ./carry { OldTest }
 import ./cores { CoreTest }
 import ./hole { Hole, Station }
 import ./profile { Profile, Reading, Span, is_quarter_turn }
@@ -28,6 +29,37 @@ pub fn read_cores(text: Str) -> List<CoreTest> {
   read_table<CoreRow>(text).rows.map(row => CoreTest {
     top: row.top_tvd_m.units,
     bottom: row.bottom_tvd_m.units,
+    strength: Strength {
+      compressive: row.ucs_mpa,
+      tensile: row.tensile_mpa,
+      friction: row.friction_deg,
+      poisson: row.poisson,
+    },
+  })
+}
+
+data OldCoreRow {
+  top_md_m: Metres,
+  bottom_md_m: Metres,
+  ucs_mpa: Megapascals,
+  tensile_mpa: Megapascals,
+  friction_deg: FrictionAngle,
+  poisson: PoissonRatio,
+} where top_md_m < bottom_md_m, "bottom_md_m must be deeper than top_md_m"
+
+OldCoreRow is csv.Csv
+
+const past_old_end = "this goes beyond the end of the old path"
+
+// `old_end` is the old hole's length.
+pub fn read_old_cores(text: Str, old_end: Depth) -> List<OldTest> {
+  given = read_table<OldCoreRow>(text)
+  if given.rows.find_where(row => row.bottom_md_m.units > old_end) is some(index) {
+    fail given.bad_row(index, past_old_end)
+  }
+
+  given.rows.map(row => OldTest {
+    depths: Run { top: row.top_md_m.units, bottom: row.bottom_md_m.units },
     strength: Strength {
       compressive: row.ucs_mpa,
       tensile: row.tensile_mpa,
@@ -85,8 +117,20 @@ data PathRow { md_m: Metres, inclination_deg: Inclination, azimuth_deg: Azimuth 
 
 PathRow is csv.Csv
 
-pub fn read_path(text: Str) -> Hole {
+pub fn read_path(text: Str) -> Hole { hole_along(read_table<PathRow>(text)) }
+
+// An arc between two stations that point downward does so throughout, so every part of the old
+// hole has some vertical thickness.
+pub fn read_old_path(text: Str) -> Hole {
   path = read_table<PathRow>(text)
+  if path.rows.find_where(row => row.inclination_deg >= 90.0) is some(index) {
+    fail path.bad_row(index, "the old hole must be inclined at less than 90 degrees")
+  }
+
+  hole_along(path)
+}
+
+fn hole_along(path: Table<PathRow>) -> Hole {
   stations = path.rows.map(row => Station {
     depth: row.md_m.units,
     inclination: row.inclination_deg,
@@ -109,9 +153,6 @@ data LayerRow {
 
 LayerRow is csv.Csv
 
-const past_old_end = "this goes beyond the end of the old path"
-
-// `old_end` is the old hole's length.
 pub fn read_layers(text: Str, old_end: Depth) -> Beds {
   given = read_table<LayerRow>(text)
   var rows = List<beds.Row>()

@@ -1,7 +1,9 @@
-// The command, which reads four tables and prints the plan.
+// The command, which reads the tables and prints the plan.
 import cli
 import io
 import system
+import ./carry { Correlation }
+import ./hole { Hole }
 import ./input { BadTable }
 import ./intervals { Step }
 import ./lining
@@ -12,16 +14,20 @@ import ./units { metres }
 // Finds the drilling fluid densities that keep a planned borehole from collapsing or cracking, and
 // where it needs steel lining. Each PATH is a CSV table with the columns that are named here.
 data Options {
-  cores: cli.File,  // top_tvd_m, bottom_tvd_m, ucs_mpa, tensile_mpa, friction_deg, poisson
+  // top_tvd_m, bottom_tvd_m, ucs_mpa, tensile_mpa, friction_deg, poisson. With --layers, the depths
+  // are top_md_m and bottom_md_m, along the old hole
+  cores: cli.File,
   // tvd_m, vertical_mpa, max_horizontal_mpa, min_horizontal_mpa, max_azimuth_deg
   stresses: cli.File,
-  water: cli.File,           // tvd_m, pressure_mpa
-  path: cli.File,            // md_m, inclination_deg, azimuth_deg
-  step: Step = 50,           // the longest interval, in whole metres
-  margin: Density = 30,      // how far to stay from each failure, in kg/m3
+  water: cli.File,  // tvd_m, pressure_mpa
+  path: cli.File,  // md_m, inclination_deg, azimuth_deg
+  layers: cli.File?,  // name, old_top_md_m, old_bottom_md_m, new_top_tvd_m, new_bottom_tvd_m
+  old_path: cli.File?,  // the old hole, in the form of --path. Without it, that goes straight down
+  step: Step = 50,  // the longest interval, in whole metres
+  margin: Density = 30,  // how far to stay from each failure, in kg/m3
   heaviest: Density = 2500,  // the heaviest fluid that can be mixed, in kg/m3
-  jointed: Bool,             // the rock has cracks already, which open at the least ground stress
-}
+  jointed: Bool,  // the rock has cracks already, which open at the least ground stress
+} where old_path is none or layers is not none, "--old-path needs --layers"
 
 Options is cli.Cli
 
@@ -30,6 +36,22 @@ data Refusal { message: Text }
 fn read_table<T: Owned>(file: cli.File, read: fn(Str) -> T fails BadTable) -> T {
   text = io.read_text(file.path()) catch e { fail Refusal { message: e.unquoted() } }
   read(text) catch e { fail Refusal { message: "{file.text()}: {e.message}" } }
+}
+
+fn read_correlation(options: Options) -> Correlation? {
+  layers = try options.layers
+  old_hole = if options.old_path is some(file) {
+    read_table(file, text => input.read_old_path(text))
+  } else {
+    Hole.straight_down()
+  }
+
+  old_end = old_hole.planned_depth
+  Correlation {
+    old_hole,
+    old_tests: read_table(options.cores, text => input.read_old_cores(text, old_end)),
+    beds: read_table(layers, text => input.read_layers(text, old_end)),
+  }
 }
 
 fn explain(unjudged: Unjudged, options: Options) -> Refusal {
@@ -59,8 +81,15 @@ fn run(options: Options) -> Text {
     }
   }
 
+  correlation = read_correlation(options)
+  tests = if correlation is some(given) {
+    given.carried_tests()
+  } else {
+    read_table(options.cores, text => input.read_cores(text))
+  }
+
   site = Site {
-    tests: read_table(options.cores, text => input.read_cores(text)),
+    tests,
     stresses: read_table(options.stresses, text => input.read_stresses(text)),
     water: read_table(options.water, text => input.read_water(text)),
     hole: read_table(options.path, text => input.read_path(text)),

@@ -174,3 +174,81 @@ test "a damaged table gives a report or a refusal" (which: u8, position: u16, by
       or (result.exit_code == 2 and result.stdout == "")
   })
 }
+
+const old_core_names = "top_md_m,bottom_md_m,ucs_mpa,tensile_mpa,friction_deg,poisson\n"
+const layer_names = "name,old_top_md_m,old_bottom_md_m,new_top_tvd_m,new_bottom_tvd_m\n"
+
+// The same rock, which the old hole met in its first 500 m.
+fn with_layers(scene: fn()) {
+  with_tool(() => {
+    write_file("c", old_core_names + "0,500,30,1,30,0.25\n")
+    write_file("l", layer_names + "shale,0,500,0,2000\n")
+    write_file("o", path_names + "0,0,0\n500,60,0\n")
+    scene()
+  })
+}
+
+test "a carried test is judged under the new site's stresses and water" with scenarios {
+  with_layers(() => {
+    expect report_with(each("--layers l", "--layers l --old-path o")).contains(" 1433-2060 ")
+  })
+}
+
+test "the old path decides how much of a layer a test stands for" with scenarios {
+  with_layers(() => {
+    write_file("c", old_core_names + "0,250,30,1,30,0.25\n")
+    expect report_with("--layers l").contains("since 1000.00 m has no strength test")
+    expect report_with("--layers l --old-path o").contains("since 845.30 m has no strength test")
+  })
+}
+
+test "a bad table of the old hole is refused with its file and line" with scenarios {
+  with_layers(() => {
+    (name, text, message) = each(
+      ("c", core_names, "the first row has to name top_md_m, bottom_md_m"),
+      (
+        "c",
+        old_core_names + "5,5,30,1,30,0.25\n",
+        "bottom_md_m must be deeper than top_md_m, on line 2",
+      ),
+      (
+        "c",
+        old_core_names + "0,9,30,1,30,0.25\n9,500.01,30,1,30,0.25\n",
+        "this goes beyond the end of the old path, on line 3",
+      ),
+      (
+        "l",
+        layer_names + "shale,0,500.01,0,2000\n",
+        "this goes beyond the end of the old path, on line 2",
+      ),
+      (
+        "l",
+        layer_names + "sandstone,0,300,0,320\nlimestone,300,500,319.99,650\n",
+        "this overlaps line 2 at the new site, on line 3",
+      ),
+      (
+        "l",
+        layer_names + "sandstone,0,300,0,320\nlimestone,290,500,320,650\n",
+        "this overlaps line 2 in the old hole, and has another name, on line 3",
+      ),
+      (
+        "o",
+        path_names + "0,0,0\n300,0,0\n700,90,45\n",
+        "the old hole must be inclined at less than 90 degrees, on line 4",
+      ),
+      ("o", path_names + "5,0,0\n700,0,0\n", "the first station must be at depth 0, on line 2"),
+    )
+    write_file(name, text)
+    expect run_command("{tables} --layers l --old-path o")
+      == CommandResult { exit_code: 2, stderr: "borehole: {name}: {message}\n" }
+  })
+}
+
+test "an old path is refused without layers" with scenarios {
+  with_tool(() => {
+    expect run_command("{tables} --old-path p") == CommandResult {
+      exit_code: 2,
+      stderr: "borehole: --old-path needs --layers (see --help)\n",
+    }
+  })
+}
