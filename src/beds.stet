@@ -1,6 +1,6 @@
 // Where the old hole's layers lie at the new site. A row of that table is called a bed here, since
 // a Layer is rock that has the same tests throughout.
-import ./units { Depth }
+import ./units { Band, Depth, underground }
 
 // The depths from `top` down to `bottom`.
 pub data Run { top: Depth, bottom: Depth } where top < bottom
@@ -58,4 +58,27 @@ fn refuse_overlaps(rows: [Row], clash: Clash) {
 
     if run.bottom > reach.bottom { deepest = (index, run) }
   }
+}
+
+// Returns the position of the bed at this level, or none for rock that's in no row.
+pub fn Beds.index_at(self, level: Int) -> Int? {
+  next = @first_not_above(level)
+  if @all.get(next) is some(bed) and bed.new_depths.top <= level { next } else { none }
+}
+
+// Returns the levels that are in the same bed as this one, or between the same beds.
+pub fn Beds.band_at(self, level: Int) -> Band {
+  next = @first_not_above(level)
+  if @all.get(next) is some(bed) and bed.new_depths.top <= level {
+    return Band { top: bed.new_depths.top, bottom: bed.new_depths.bottom }
+  }
+
+  Band {
+    top: @all.get(next - 1)?.new_depths.bottom else underground.top,
+    bottom: @all.get(next)?.new_depths.top else underground.bottom,
+  }
+}
+
+fn Beds.first_not_above(self, level: Int) -> Int {
+  @all.partition_point(bed => bed.new_depths.bottom <= level)
 }

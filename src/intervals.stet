@@ -6,7 +6,14 @@ import ./units { Band, Depth, underground }
 import ./window { Window }
 
 // The hole from the measured depth `top` down to `bottom`, which stays in one layer.
-pub data Interval { top: Depth, bottom: Depth, layer: Band, is_tested: Bool, window: Window }
+pub data Interval {
+  top: Depth,
+  bottom: Depth,
+  layer: Band,
+  bed: Int? = none,  // Its position among the site's beds.
+  is_tested: Bool,
+  window: Window,
+}
 
 pub type Status = safe | unknown | unsafe
 
@@ -85,9 +92,9 @@ pub spec fn is_widest(site: Site, settings: Settings, interval: Interval) -> Boo
   }
 }
 
-// Intervals end at each layer's edge, at each multiple of `step`, and where the range of the
-// unlined hole runs out. Linings go between intervals, so that last rule keeps `step` from moving
-// them.
+// Intervals end at each edge of a layer or a bed, at each multiple of `step`, and where the range
+// of the unlined hole runs out. Linings go between intervals, so that last rule keeps `step` from
+// moving them.
 pub fn assess(site: Site, settings: Settings, step: Step) -> List<Interval> {
   claim if succeeds { covers_exactly(result, site.hole.planned_depth) }
   claim if succeeds {
@@ -139,6 +146,7 @@ fn add(edit intervals: List<Interval>, stretch: Interval, step: Step) {
 fn can_extend(last: Interval, stretch: Interval, step: Step) -> Bool {
   stretch.top % (step * 100) != 0
     and stretch.layer == last.layer
+    and stretch.bed == last.bed
     and stretch.is_tested == last.is_tested
 }
 
@@ -168,9 +176,16 @@ fn assess_stretch(site: Site, layers: [Layer], top: Depth, settings: Settings) -
   level = site.hole.level_at(top)
   layer = cores.layer_at(layers, level)
   first = site.window_at(top, layer, settings)
-  bottom = stretch_bottom(site, top, layer.band)
+  bottom = stretch_bottom(site, top, layer.band.overlap(site.bed_band_at(level)))
   window = first.overlap(site.window_at(bottom - 1, layer, settings))
-  Interval { top, bottom, layer: layer.band, is_tested: not layer.tests.is_empty(), window }
+  Interval {
+    top,
+    bottom,
+    layer: layer.band,
+    bed: site.bed_at(level),
+    is_tested: not layer.tests.is_empty(),
+    window,
+  }
 }
 
 fn stretch_bottom(site: Site, top: Depth, layer: Band) -> Depth {

@@ -1,3 +1,5 @@
+import ./beds { Beds, Row, Run }
+import ./carry { Correlation }
 import ./hole { Hole, Station }
 import ./profile { Profile, Reading }
 import ./samples { core, no_margin, upright_site, water }
@@ -110,4 +112,17 @@ test "a stretch is short where the hole or the stresses turn, and a metre where 
     Reading { depth: 900, value: GroundStress { ..ground, azimuth: 90.0 - 9.0 * degrees } },
   ])
   expect stretch_bottom(Site { ..straight, stresses }, 100, units.underground) == 100 + length
+}
+
+test "intervals end at each bed's edge, though the tests and the name are the same on both sides" {
+  rows = [(410, 555), (130, 410), (556, 2000)].map(((top, bottom)) => Row {
+    name: "shale",
+    old_depths: none,
+    new_depths: Run { top, bottom },
+  })
+
+  correlation = Correlation { old_hole: Hole.straight_down(), old_tests: [], beds: Beds(rows) }
+  site = Site { ..upright_site(1000, []), correlation }
+  expect assess(site, no_margin, 1000).map(part => "{part.bottom} {part.bed else -1}")
+    == ["130 -1", "410 0", "555 1", "556 -1", "1000 2"]
 }

@@ -77,7 +77,7 @@ fn run(options: Options) -> Text {
         and settings.margin == options.margin
         and settings.heaviest == options.heaviest
         and settings.is_jointed == options.jointed
-        and result == report.as_text(site.hole, lining.plan(assessed), settings)
+        and result == report.as_text(site, lining.plan(assessed), settings)
     }
   }
 
@@ -93,6 +93,7 @@ fn run(options: Options) -> Text {
     stresses: read_table(options.stresses, text => input.read_stresses(text)),
     water: read_table(options.water, text => input.read_water(text)),
     hole: read_table(options.path, text => input.read_path(text)),
+    correlation,
   }
 
   settings = Settings {
@@ -102,7 +103,7 @@ fn run(options: Options) -> Text {
   }
 
   assessed = intervals.assess(site, settings, options.step) catch e { fail explain(e, options) }
-  report.as_text(site.hole, lining.plan(assessed), settings)
+  report.as_text(site, lining.plan(assessed), settings)
 }
 
 fn main() -> u8 {

@@ -1,17 +1,18 @@
 // Writes the plan for people to read.
 import unicode
+import ./beds { Beds }
 import ./hole { Hole }
 import ./intervals { Interval }
 import ./lining { Section }
-import ./site { Settings }
+import ./site { Settings, Site }
 import ./units { metres }
 import ./window { Limit }
 
-pub fn as_text(hole: Hole, sections: [Section], settings: Settings) -> Text {
+pub fn as_text(site: Site, sections: [Section], settings: Settings) -> Text {
   claim result.ends_with("\n{verdict(sections)}\n")
 
   "Depths are in metres along the hole. Densities are in kg/m3, "
-    + "with a margin of {settings.margin}.\n\n{interval_table(hole, sections)}\n"
+    + "with a margin of {settings.margin}.\n\n{interval_table(site, sections)}\n"
     + advice(sections).join("")
     + "\n{verdict(sections)}\n"
 }
@@ -35,11 +36,11 @@ fn advice(sections: [Section]) -> List<Text> {
   parts
 }
 
-fn interval_table(hole: Hole, sections: [Section]) -> Text {
-  heading: List<Text> = [
-    "Section", "From", "To", "To (vertical)", "Status", "Range", "Lower limit", "Upper limit",
-  ]
-  unicode.format_table([heading] + interval_rows(hole, sections), [:right, :right, :right, :right])
+fn interval_table(site: Site, sections: [Section]) -> Text {
+  var heading: List<Text> = ["Section", "From", "To", "To (vertical)"]
+  if site.correlation is not none { heading.push("Layer") }
+  heading.extend(["Status", "Range", "Lower limit", "Upper limit"])
+  unicode.format_table([heading] + interval_rows(site, sections), [:right, :right, :right, :right])
 }
 
 spec fn interval_count(sections: [Section]) -> Int {
@@ -47,54 +48,68 @@ spec fn interval_count(sections: [Section]) -> Int {
 }
 
 // There's one row for each interval, in order.
-fn interval_rows(hole: Hole, sections: [Section]) -> List<List<Text>> {
+fn interval_rows(site: Site, sections: [Section]) -> List<List<Text>> {
   claim result.size == interval_count(sections)
   claim every i, section in sections {
     every j, interval in section.intervals {
-      result.get(interval_count(sections[..i]) + j) is some(row) and shows(row, i + 1, interval)
+      result.get(interval_count(sections[..i]) + j) is some(row)
+        and shows(row, site, i + 1, interval)
     }
   }
 
   var rows = List<List<Text>>()
-  for i, section in sections { rows.append(section_rows(hole, i + 1, section)) }
+  for i, section in sections { rows.append(section_rows(site, i + 1, section)) }
 
   rows
 }
 
-// The row has the interval's depths and status, and has a range only if that's safe.
-spec fn shows(row: [Text], number: Int, interval: Interval) -> Bool {
+// The row has the interval's depths, any layer's name and its status, and has a range only if
+// that's safe.
+spec fn shows(row: [Text], site: Site, number: Int, interval: Interval) -> Bool {
   opaque
   (low, high) = (interval.window.low.density, interval.window.high.density)
-  row.size >= 6
+  status = if site.correlation is none { 4 } else { 5 }
+  row.size >= status + 2
     and row[0] == "{number}"
     and row[1] == metres(interval.top)
     and row[2] == metres(interval.bottom)
+    and (if site.correlation is some(given) { names(row[4], given.beds, interval) })
     and if not interval.is_tested {
-      row[4] == "unknown" and row[5] == "?"
+      row[status] == "unknown" and row[status + 1] == "?"
     } else if low > high {
-      row[4] == "unsafe" and row[5] == "none"
+      row[status] == "unsafe" and row[status + 1] == "none"
     } else {
-      row[4] == "safe" and row[5] == "{low}-{high}"
+      row[status] == "safe" and row[status + 1] == "{low}-{high}"
     }
 }
 
-fn section_rows(hole: Hole, number: Int, section: Section) -> List<List<Text>> {
-  claim result.size == section.intervals.size
-  claim every i, interval in section.intervals { shows(result[i], number, interval) }
-
-  section.intervals.map(interval => interval_row(hole, number, interval))
+spec fn names(cell: Str, beds: Beds, interval: Interval) -> Bool {
+  index = interval.bed else return cell == "-"
+  beds.all.get(index) is some(bed) and cell == bed.name
 }
 
-fn interval_row(hole: Hole, number: Int, interval: Interval) -> List<Text> {
-  claim shows(result, number, interval)
+fn section_rows(site: Site, number: Int, section: Section) -> List<List<Text>> {
+  claim result.size == section.intervals.size
+  claim every i, interval in section.intervals { shows(result[i], site, number, interval) }
 
-  place: List<Text> = [
+  section.intervals.map(interval => interval_row(site, number, interval))
+}
+
+fn interval_row(site: Site, number: Int, interval: Interval) -> List<Text> {
+  claim shows(result, site, number, interval)
+
+  var place: List<Text> = [
     "{number}",
     metres(interval.top),
     metres(interval.bottom),
-    vertical(hole, interval.bottom),
+    vertical(site.hole, interval.bottom),
   ]
+  if site.correlation is some(given) { place.push(layer_name(given.beds, interval)) }
   place + finding_cells(interval)
+}
+
+fn layer_name(beds: Beds, interval: Interval) -> Text {
+  if interval.bed is some(index) { beds.all[index].name } else { "-" }
 }
 
 fn vertical(hole: Hole, depth: units.Depth) -> Text {

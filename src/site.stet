@@ -1,9 +1,10 @@
 // All that's known of the hole and the ground, and the densities that suit one centimetre of it.
+import ./carry { Correlation }
 import ./cores { CoreTest, Layer, is_tested }
 import ./hole { Hole }
 import ./profile { Profile }
 import ./stress { GroundStress }
-import ./units { Depth }
+import ./units { Band, Depth, underground }
 import ./wall
 import ./window { Cause, Failure, Limit, Window }
 
@@ -12,6 +13,15 @@ pub data Site {
   tests: List<CoreTest>,
   stresses: Profile<GroundStress>,
   water: Profile<F64>,
+  correlation: Correlation? = none,  // What the tests were carried from, if they were.
+}
+
+// Returns the position of the bed at this level, if there is one.
+pub fn Site.bed_at(self, level: Int) -> Int? { (try @correlation).beds.index_at(level) }
+
+// Returns the levels that no bed's edge separates from this one.
+pub fn Site.bed_band_at(self, level: Int) -> Band {
+  if @correlation is some(given) { given.beds.band_at(level) } else { underground }
 }
 
 // The limit is the density of mercury, in kg/m3.
