@@ -38,9 +38,9 @@ fn carry_tests(old_hole: Hole, links: [Link], tests: [OldTest]) -> List<CoreTest
 }
 
 // Takes a place in a bed's core to the same fraction of its vertical thickness at the new site.
-type Mapping { old_depths: Run, new_depths: Run, in_bed: Hole }
+pub type Mapping { old_depths: Run, new_depths: Run, in_bed: Hole }
 
-fn Mapping.new(old_hole: Hole, old_depths: Run, new_depths: Run) -> Mapping {
+pub fn Mapping.new(old_hole: Hole, old_depths: Run, new_depths: Run) -> Mapping {
   Mapping { old_depths, new_depths, in_bed: old_hole.between(old_depths.top, old_depths.bottom) }
 }
 
@@ -68,7 +68,7 @@ fn Mapping.level_at(self, offset: F64) -> Depth {
 }
 
 // Returns where the part of a run that's within the bed goes, or none if that rounds to nothing.
-fn Mapping.carry(self, run: Run) -> Run? {
+pub fn Mapping.carry(self, run: Run) -> Run? {
   (upper, lower) = @ends_of(run)
   (top, bottom) = (@level_at(upper + 0.5), @level_at(lower + 0.5))
   if top < bottom { Run { top, bottom } } else { none }

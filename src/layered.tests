@@ -112,3 +112,175 @@ test "a weak seam isn't lost, however thin it becomes" with scenarios {
       """
   })
 }
+
+test "core with no test is listed where it leaves the hole unknown" with scenarios {
+  with_site(() => {
+    write_file(
+      "c",
+      core_names + """
+        0,200,30,3,35,0.25
+        200,350,14,1.5,24,0.32
+        380,560,20,2,28,0.3
+        560,800,70,5,38,0.28
+        """,
+    )
+    write_file(
+      "l",
+      layer_names + """
+        sandstone,0,200,0,260
+        shale,200,500,260,860
+        limestone,500,800,860,1010
+        """,
+    )
+    write_file("p", path_names + "0,0,0\n1000,0,0")
+    expect report_with("--step 1000") == """
+      Depths are in metres along the hole. Densities are in kg/m3, with a margin of 30.
+
+      Section    From       To  To (vertical)  Layer      Status   Range      Lower limit             Upper limit
+            1    0.00   260.00         260.00  sandstone  safe     1050-2500  water inflow 2.60 MPa   heaviest fluid
+            1  260.00   560.00         560.00  shale      safe     1050-2180  water inflow 5.60 MPa   fracture 12.14 MPa
+            1  560.00   620.00         620.00  shale      unknown  ?          no strength test
+            1  620.00   860.00         860.00  shale      safe     1050-2144  water inflow 8.60 MPa   fracture 18.34 MPa
+            1  860.00   890.00         890.00  limestone  safe     1050-2136  water inflow 8.90 MPa   fracture 18.91 MPa
+            1  890.00  1000.00        1000.00  limestone  safe     1050-2417  water inflow 10.00 MPa  fracture 24.00 MPa
+
+      Section 1, 0.00 to 1000.00 m: unknown. Recommended density 1050. 60.00 m of it has no strength test.
+        It needs at least 1050 (water inflow at 999.99 m) and at most 2136 (fracture at 889.99 m).
+
+      Core to test: shale, 350.00 to 380.00 m along the old hole.
+
+      Verdict: unknown, since 60.00 m has no strength test. What is known takes 0 linings.
+
+      """
+  })
+}
+
+test "a missing layer's tests aren't used, and a new layer is untested" with scenarios {
+  with_site(() => {
+    write_file(
+      "c",
+      core_names + """
+        0,300,30,3,35,0.25
+        300,320,3,0.2,20,0.35
+        320,340,5,0.4,20,0.35
+        340,750,70,5,38,0.28
+        """,
+    )
+    write_file(
+      "l",
+      layer_names + """
+        sandstone,0,300,30,330
+        coal,300,340,,
+        dolerite,,,330,400
+        limestone,340,700,420,950
+        """,
+    )
+    write_file("p", path_names + "0,0,0\n900,0,0")
+    expect report_with("--step 1000") == """
+      Depths are in metres along the hole. Densities are in kg/m3, with a margin of 30.
+
+      Section    From      To  To (vertical)  Layer      Status   Range      Lower limit            Upper limit
+            1    0.00   30.00          30.00  -          unknown  ?          no strength test
+            1   30.00  330.00         330.00  sandstone  safe     1050-2500  water inflow 3.30 MPa  heaviest fluid
+            1  330.00  400.00         400.00  dolerite   unknown  ?          no strength test
+            1  400.00  420.00         420.00  -          unknown  ?          no strength test
+            1  420.00  900.00         900.00  limestone  safe     1050-2473  water inflow 9.00 MPa  fracture 22.10 MPa
+
+      Section 1, 0.00 to 900.00 m: unknown. Recommended density 1050. 120.00 m of it has no strength test.
+        It needs at least 1050 (water inflow at 899.99 m) and at most 2473 (fracture at 899.99 m).
+
+      Tests not used: 300.00 to 340.00 m along the old hole.
+      Tests not used: 700.00 to 750.00 m along the old hole.
+
+      Verdict: unknown, since 120.00 m has no strength test. What is known takes 0 linings.
+
+      """
+  })
+}
+
+test "a repeated layer gets its tests each time, and its untested core is listed once"
+    with scenarios {
+  with_site(() => {
+    write_file(
+      "c",
+      core_names + """
+        0,300,30,3,35,0.25
+        300,340,14,1.5,24,0.32
+        360,400,14,1.5,24,0.32
+        400,600,70,5,38,0.28
+        650,700,70,5,38,0.28
+        """,
+    )
+    write_file(
+      "l",
+      layer_names + """
+        limestone,400,700,650,950
+        shale,300,400,550,650
+        sandstone,0,300,0,300
+        shale,300,400,300,400
+        limestone,400,550,400,550
+        """,
+    )
+    write_file("p", path_names + "0,0,0\n800,0,0")
+    expect report_with("--step 1000") == """
+      Depths are in metres along the hole. Densities are in kg/m3, with a margin of 30.
+
+      Section    From      To  To (vertical)  Layer      Status   Range      Lower limit            Upper limit
+            1    0.00  300.00         300.00  sandstone  safe     1050-2500  water inflow 3.00 MPa  heaviest fluid
+            1  300.00  340.00         340.00  shale      safe     1050-2357  water inflow 3.40 MPa  fracture 7.96 MPa
+            1  340.00  360.00         360.00  shale      unknown  ?          no strength test
+            1  360.00  400.00         400.00  shale      safe     1050-2289  water inflow 4.00 MPa  fracture 9.10 MPa
+            1  400.00  550.00         550.00  limestone  safe     1050-2500  water inflow 5.50 MPa  heaviest fluid
+            1  550.00  590.00         590.00  shale      safe     1050-2166  water inflow 5.90 MPa  fracture 12.71 MPa
+            1  590.00  610.00         610.00  shale      unknown  ?          no strength test
+            1  610.00  650.00         650.00  shale      safe     1050-2142  water inflow 6.50 MPa  fracture 13.85 MPa
+            1  650.00  800.00         800.00  limestone  safe     1050-2500  water inflow 8.00 MPa  heaviest fluid
+
+      Section 1, 0.00 to 800.00 m: unknown. Recommended density 1050. 40.00 m of it has no strength test.
+        It needs at least 1050 (water inflow at 799.99 m) and at most 2142 (fracture at 649.99 m).
+
+      Core to test: shale, 340.00 to 360.00 m along the old hole.
+
+      Verdict: unknown, since 40.00 m has no strength test. What is known takes 0 linings.
+
+      """
+  })
+}
+
+fn core_lines() -> List<Text> {
+  report_with("")
+    .lines()
+    .filter_map(line => if line.ends_with(" the old hole.") { Text(line) } else { none })
+}
+
+test "core isn't listed if its gap closes, a thin test fills it, or the hole stops short"
+    with scenarios {
+  with_site(() => {
+    runs = ["0,10.01", "10.04,20.04", "20.05,20.06", "20.1,30", "40,50"]
+    write_file("c", core_names + runs.map(run => "{run},30,3,35,0.25\n").join(""))
+    write_file("l", layer_names + "shale,0,100,0,10")
+    write_file("p", path_names + "0,0,0\n3,0,0")
+    expect core_lines() == []
+    write_file("p", path_names + "0,0,0\n3.01,0,0")
+    expect core_lines() == ["Core to test: shale, 30.00 to 40.00 m along the old hole."]
+  })
+}
+
+test "with no rows, all the rock is unknown and no test is used" with scenarios {
+  with_site(() => {
+    write_file("c", core_names + "5,9,30,3,35,0.25\n0,6,30,3,35,0.25")
+    write_file("l", layer_names)
+    write_file("p", path_names + "0,0,0\n9,0,0")
+    expect report_with("").contains("9.00  -      unknown")
+    expect core_lines() == ["Tests not used: 0.00 to 9.00 m along the old hole."]
+  })
+}
+
+test "a name can't send an escape to the terminal" with scenarios {
+  with_site(() => {
+    write_file("c", core_names)
+    write_file("l", layer_names + "gr\u{e8}s\u{1b}[2J,0,9,0,9")
+    write_file("p", path_names + "0,0,0\n9,0,0")
+    expect report_with("").count("gr\u{e8}s\u{fffd}[2J") == 2
+  })
+}

@@ -1,6 +1,7 @@
 // Writes the plan for people to read.
 import unicode
-import ./beds { Beds }
+import ./beds { Beds, Run }
+import ./coverage
 import ./hole { Hole }
 import ./intervals { Interval }
 import ./lining { Section }
@@ -14,6 +15,7 @@ pub fn as_text(site: Site, sections: [Section], settings: Settings) -> Text {
   "Depths are in metres along the hole. Densities are in kg/m3, "
     + "with a margin of {settings.margin}.\n\n{interval_table(site, sections)}\n"
     + advice(sections).join("")
+    + core_paragraph(site, sections)
     + "\n{verdict(sections)}\n"
 }
 
@@ -182,6 +184,27 @@ fn lining_line(above: Section, below: Section) -> Text {
   }
 
   "Steel lining to {metres(above.bottom())} m: {reason}.\n"
+}
+
+fn core_paragraph(site: Site, sections: [Section]) -> Text {
+  correlation = site.correlation else return ""
+
+  // An interval crosses no edge of a bed or a test, so it's in what one untested run at most was
+  // carried to, and any of its levels can stand for it.
+  unknown_levels = sections.flat_map(section => {
+    section.intervals.filter(part => not part.is_tested).map(part => site.hole.level_at(part.top))
+  })
+
+  lines = coverage.core_to_test(correlation, unknown_levels)
+      .map(run => "Core to test: {run.name}, {along_old_hole(run.depths)}.")
+    + coverage.tests_not_used(correlation).map(run => "Tests not used: {along_old_hole(run)}.")
+
+  // A table of one column makes a name safe to print, just as it is in the table above.
+  if lines.is_empty() { "" } else { "\n" + unicode.format_table(lines.map(line => [line]), []) }
+}
+
+fn along_old_hole(run: Run) -> Text {
+  "{metres(run.top)} to {metres(run.bottom)} m along the old hole"
 }
 
 fn untested_length(section: Section) -> Int {
