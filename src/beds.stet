@@ -16,6 +16,10 @@ pub data Bed { name: Text, old_depths: Run?, new_depths: Run }
 
 // The new site's beds, from the top down.
 pub type Beds { pub readonly all: List<Bed> }
+  // No rock is in two beds.
+  claim every i in 0..@all.size {
+    every j in i + 1..@all.size { @all[i].new_depths.bottom <= @all[j].new_depths.top }
+  }
 
 pub table Clash | message: Str {
   new_site      | "at the new site"
@@ -26,34 +30,66 @@ pub table Clash | message: Str {
 pub data Overlap { first: Int, second: Int, clash: Clash }
 
 pub fn Beds.new(rows: [Row]) -> Beds {
-  refuse_overlaps(rows, :new_site)
-  refuse_overlaps(rows, :old_hole)
-  all = rows
-    .filter_map(row => Bed {
-      name: row.name,
-      old_depths: row.old_depths,
-      new_depths: try row.new_depths,
-    })
-    .sorted_by(bed => bed.new_depths.top)
+  claim if succeeds {
+    every row in rows {
+      row.new_depths is none or any bed in result.all { is_bed_of(bed, row) }
+    }
+  }
+
+  claim if succeeds {
+    every bed in result.all {
+      any row in rows { is_bed_of(bed, row) }
+    }
+  }
+
+  var placed = List<(Int, Bed)>()
+  for index, row in rows {
+    invariant every done in rows[..index] {
+      done.new_depths is none or any entry in placed { is_bed_of(entry.1, done) }
+    }
+
+    invariant every entry in placed {
+      any given in rows { is_bed_of(entry.1, given) }
+    }
+
+    new_depths = row.new_depths else continue
+    placed.push((index, Bed { name: row.name, old_depths: row.old_depths, new_depths }))
+  }
+
+  placed.sort_by_int(((_, bed)) => bed.new_depths.top)
+  all = placed.map(((_, bed)) => bed)
+  for i in 1..all.size {
+    if all[i].new_depths.top < all[i - 1].new_depths.bottom {
+      fail overlap(placed[i - 1].0, placed[i].0, :new_site)
+    }
+  }
+
+  refuse_old_overlaps(rows)
   Beds { all }
+}
+
+spec fn is_bed_of(bed: Bed, row: Row) -> Bool {
+  bed.name == row.name and bed.old_depths == row.old_depths and row.new_depths == bed.new_depths
+}
+
+fn overlap(one: Int, other: Int, clash: Clash) -> Overlap {
+  Overlap { first: min(one, other), second: max(one, other), clash }
 }
 
 // Going down, a row only has to be compared with the one that reaches deepest so far. Any other
 // that it overlaps also overlaps that one, and so has the same name.
-fn refuse_overlaps(rows: [Row], clash: Clash) {
+fn refuse_old_overlaps(rows: [Row]) {
   var runs = List<(Int, Run)>()
   for index, row in rows {
-    depths = if clash is :new_site { row.new_depths } else { row.old_depths }
-    if depths is some(run) { runs.push((index, run)) }
+    if row.old_depths is some(run) { runs.push((index, run)) }
   }
 
   runs.sort_by_int(((_, run)) => run.top)
   var deepest = runs.first() else return
   for (index, run) in runs[1..] {
     (other, reach) = deepest
-    is_repeat = clash is :old_hole and rows[index].name == rows[other].name
-    if run.overlaps(reach) and not is_repeat {
-      fail Overlap { first: min(index, other), second: max(index, other), clash }
+    if run.overlaps(reach) and rows[index].name != rows[other].name {
+      fail overlap(index, other, :old_hole)
     }
 
     if run.bottom > reach.bottom { deepest = (index, run) }
@@ -62,12 +98,19 @@ fn refuse_overlaps(rows: [Row], clash: Clash) {
 
 // Returns the position of the bed at this level, or none for rock that's in no row.
 pub fn Beds.index_at(self, level: Int) -> Int? {
+  claim if result is some(index) { 0 <= index < @all.size }
+  claim every i, bed in @all {
+    (result == i) == (bed.new_depths.top <= level < bed.new_depths.bottom)
+  }
+
   next = @first_not_above(level)
   if @all.get(next) is some(bed) and bed.new_depths.top <= level { next } else { none }
 }
 
 // Returns the levels that are in the same bed as this one, or between the same beds.
 pub fn Beds.band_at(self, level: Int) -> Band {
+  claim every other in result.top..result.bottom { @index_at(other) == @index_at(level) }
+
   next = @first_not_above(level)
   if @all.get(next) is some(bed) and bed.new_depths.top <= level {
     return Band { top: bed.new_depths.top, bottom: bed.new_depths.bottom }

@@ -14,7 +14,38 @@ pub data Correlation { old_hole: Hole, old_tests: List<OldTest>, beds: Beds }
 // A bed that's in both holes.
 data Link { old_depths: Run, new_depths: Run }
 
+// The carried test is the old one's part in these old depths, and lies within these new ones.
+spec fn is_part_of(carried: CoreTest, core: OldTest, old_depths: Run?, new_depths: Run) -> Bool {
+  old_depths is some(run)
+    and max(core.depths.top, run.top) < min(core.depths.bottom, run.bottom)
+    and identical(carried.strength, core.strength)
+    and new_depths.top <= carried.top < carried.bottom <= new_depths.bottom
+}
+
+spec fn part_count(tests: [OldTest], old_depths: Run?) -> Int {
+  run = old_depths else return 0
+  tests.count(core => max(core.depths.top, run.top) < min(core.depths.bottom, run.bottom))
+}
+
 pub fn Correlation.carried_tests(self) -> List<CoreTest> {
+  // A test only counts in a bed that it was taken from.
+  claim every carried in result {
+    any bed in @beds.all {
+      any core in @old_tests { is_part_of(carried, core, bed.old_depths, bed.new_depths) }
+    }
+  }
+
+  // No part of a test in a bed is lost, even if another has the same strength.
+  claim every bed in @beds.all {
+    every core in @old_tests {
+      if bed.old_depths is some(run) and run.overlaps(core.depths) {
+        any carried in result { is_part_of(carried, core, bed.old_depths, bed.new_depths) }
+      }
+    }
+  }
+
+  claim result.size == @beds.all.sum(bed => part_count(@old_tests, bed.old_depths))
+
   links = @beds.all
     .filter_map(bed => Link { old_depths: try bed.old_depths, new_depths: bed.new_depths })
     .sorted_by(link => link.old_depths.top)
@@ -24,6 +55,22 @@ pub fn Correlation.carried_tests(self) -> List<CoreTest> {
 // There may be a test for every centimetre and thousands of beds, so this halves the beds, and each
 // half only looks at the tests that are near it. That's quick if the beds are in the core's order.
 fn carry_tests(old_hole: Hole, links: [Link], tests: [OldTest]) -> List<CoreTest> {
+  claim every carried in result {
+    any link in links {
+      any core in tests { is_part_of(carried, core, link.old_depths, link.new_depths) }
+    }
+  }
+
+  claim every link in links {
+    every core in tests {
+      if link.old_depths.overlaps(core.depths) {
+        any carried in result { is_part_of(carried, core, link.old_depths, link.new_depths) }
+      }
+    }
+  }
+
+  claim result.size == links.sum(link => part_count(tests, link.old_depths))
+
   top = links.map(link => link.old_depths.top).min() else return []
   bottom = links.map(link => link.old_depths.bottom).max() else return []
   nearby = tests.filter(core => core.depths.top < bottom and top < core.depths.bottom)
@@ -75,6 +122,9 @@ pub fn Mapping.carry(self, run: Run) -> Run? {
 }
 
 fn Mapping.carry_test(self, core: OldTest) -> CoreTest {
+  claim @new_depths.top <= result.top < result.bottom <= @new_depths.bottom
+  claim identical(result.strength, core.strength)
+
   run = @carry(core.depths) else @middle_centimetre(core.depths)
   CoreTest { top: run.top, bottom: run.bottom, strength: core.strength }
 }

@@ -42,6 +42,13 @@ pub spec fn is_marked_truly(site: Site, interval: Interval) -> Bool {
   }
 }
 
+// Every centimetre of the interval is in its bed, or in no bed if it has none.
+pub spec fn is_in_its_bed(site: Site, interval: Interval) -> Bool {
+  every depth in interval.top..interval.bottom {
+    interval.bed == site.bed_at(site.hole.level_at(depth))
+  }
+}
+
 // Tested rock is only judged between the readings that were given, and so is any other limit.
 pub spec fn guesses_nothing(site: Site, interval: Interval) -> Bool {
   site.is_source_of(interval.window.low, interval.top, interval.bottom)
@@ -102,6 +109,10 @@ pub fn assess(site: Site, settings: Settings, step: Step) -> List<Interval> {
   }
 
   claim if succeeds {
+    every interval in result { is_in_its_bed(site, interval) }
+  }
+
+  claim if succeeds {
     every interval in result { guesses_nothing(site, interval) }
   }
 
@@ -159,6 +170,7 @@ fn assess_stretch(site: Site, layers: [Layer], top: Depth, settings: Settings) -
   proved require top < site.hole.planned_depth
   claim if succeeds { top == result.top < result.bottom <= site.hole.planned_depth }
   claim if succeeds { is_marked_truly(site, result) }
+  claim if succeeds { is_in_its_bed(site, result) }
   claim if succeeds { guesses_nothing(site, result) }
   claim if succeeds { is_stretch(site, top, result.bottom - 1) }
   claim if succeeds {

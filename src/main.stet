@@ -81,6 +81,12 @@ fn run(options: Options) -> Text {
     }
   }
 
+  // With --layers, the only tests that are judged are those that were carried.
+  claim before intervals.assess(site, _, _) {
+    (site.correlation is none) == (options.layers is none)
+      and if site.correlation is some(given) { identical(site.tests, given.carried_tests()) }
+  }
+
   correlation = read_correlation(options)
   tests = if correlation is some(given) {
     given.carried_tests()

@@ -21,6 +21,8 @@ pub fn Site.bed_at(self, level: Int) -> Int? { (try @correlation).beds.index_at(
 
 // Returns the levels that no bed's edge separates from this one.
 pub fn Site.bed_band_at(self, level: Int) -> Band {
+  claim every other in result.top..result.bottom { @bed_at(other) == @bed_at(level) }
+
   if @correlation is some(given) { given.beds.band_at(level) } else { underground }
 }
 
