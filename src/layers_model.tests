@@ -1,6 +1,5 @@
 // Sets the real main against a slow model of --layers, which converts the tests as if by hand, and
 // looks at every centimetre. It shares only the planned hole's geometry with the program.
-import arrays
 import random
 import server/scenarios { run_command, write_file }
 import ./hole { Hole, Station }
@@ -71,16 +70,14 @@ fn Survey.old_vertical(self, depth: Int) -> F64 {
 // Returns the rounded edges of a part of a row's core, and the centimetre where its middle falls.
 fn Survey.convert(self, piece: Span, from: Span, to: Span) -> (Span, Int) {
   whole = @old_vertical(from.bottom) - @old_vertical(from.top)
-  [upper, lower] = arrays.map([piece.top, piece.bottom], depth => {
-    (@old_vertical(depth) - @old_vertical(from.top)) * F64(to.bottom - to.top)
-  })
-
-  [top, bottom, middle] = arrays.map(
-    [(upper / whole).round(), (lower / whole).round(), ((upper + lower) / (2.0 * whole)).floor()],
-    offset => to.top + (offset.to_int() else panic("it's small")),
-  )
-  (Span { top, bottom }, middle)
+  thickness = F64(to.bottom - to.top)
+  upper = (@old_vertical(piece.top) - @old_vertical(from.top)) * thickness
+  lower = (@old_vertical(piece.bottom) - @old_vertical(from.top)) * thickness
+  edges = Span { top: to.level((upper / whole).round()), bottom: to.level((lower / whole).round()) }
+  (edges, to.level(((upper + lower) / (2.0 * whole)).floor()))
 }
+
+fn Span.level(self, offset: F64) -> Int { @top + (offset.to_int() else panic("it's small")) }
 
 fn Survey.converted_tests(self) -> List<ModelTest> {
   var converted = List<ModelTest>()
