@@ -2,7 +2,11 @@
 
 ## Open questions about the spec
 
-None.
+- What should `--mix` recommend when the next multiple is above a section's range? With a range of
+  1225 to 1395 and `--mix 200`, the ticket's rounding gives 1400, which breaks rule 3 and the spec. No
+  other multiple will do either, since rule 8 forbids a lighter one. For now the section keeps its exact
+  figure, 1225, and its line says that it isn't rounded. The alternatives are to recommend no density
+  there, or to allow a lighter multiple where the range has one, such as 800 in 500 to 900.
 
 ## Rules that must always hold
 
@@ -16,6 +20,8 @@ None.
 6. Stresses and water pressures are never guessed beyond the depths that I gave.
 7. A test only counts in the layer that it was taken from, and no part of one in a row with new depths
    is lost, however thin it becomes.
+8. Rounding never makes a recommended density lighter.
+9. `--mix 1` gives the same answers as no `--mix`, and rounds nothing.
 
 ## Other rules
 
@@ -36,7 +42,11 @@ None.
   errs on the cautious side.
 - Ranges are rounded inward to whole kg/m3, and include both ends.
 - Each section goes as deep as it can, whatever `--step` is.
-- The recommended density is the one in the section's range that's nearest to water's 1000 kg/m3.
+- The recommended density is the one in the section's range that's nearest to water's 1000 kg/m3,
+  rounded up to a multiple of `--mix`. If that multiple is above the range, which `--heaviest` also
+  limits, the density isn't rounded, and the section's line says so.
+- `--mix` changes no other figure. So a section is still safe, and gets no extra lining, even if the
+  rig can mix nothing in its range.
 - A section with some untested rock is unknown, but still gets a density for its tested intervals.
   One with no tested rock gets none.
 - Intervals that no density suits form a section of their own, and make the verdict unsafe. That
