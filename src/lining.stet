@@ -102,12 +102,26 @@ const water_density = 1000
 
 // Returns the density in the window that's nearest to plain water's, since a heavier fluid costs
 // more and drills more slowly. A section with no test at all gets no recommendation.
-pub fn Section.recommended(self) -> Int? {
+pub fn Section.unrounded(self) -> Int? {
   claim if result is some(density) { @suits(density) }
   claim (result is not none) == any interval in @intervals { interval.status() == :safe }
 
   if @window.is_empty() or not @intervals.any(interval => interval.is_tested) { return none }
   water_density.clamp(@window.low.density, @window.high.density)
+}
+
+// The step in which the rig mixes fluid, in kg/m3.
+pub type Mix = Int where 1 <= it <= 500
+
+// Rounds the density up to one that the rig can mix. If that's too heavy for the section, the
+// density stays exact.
+pub fn Section.recommended(self, mix: Mix) -> Int? {
+  claim if result is some(density) { @suits(density) }
+  claim (result is not none) == any interval in @intervals { interval.status() == :safe }
+
+  exact = try @unrounded()
+  rounded = exact.round_up(mix)
+  if @window.has(rounded) { rounded } else { exact }
 }
 
 pub fn Section.status(self) -> Status {

@@ -10,10 +10,10 @@ fn interval(low: Int, high: Int, is_tested: Bool = true) -> Interval {
   Interval { top: 0, bottom: 1, layer: underground, is_tested, window }
 }
 
-fn outline(intervals: [Interval]) -> Text {
+fn outline(intervals: [Interval], mix: Mix = 1) -> Text {
   plan(intervals)
     .map(section => {
-      density = section.recommended().map(density => "{density}") else "-"
+      density = section.recommended(mix).map(density => "{density}") else "-"
       "{section.intervals.size} {section.status().name} {density}"
     })
     .join(", ")
@@ -32,6 +32,25 @@ test "intervals that aren't neighbours can conflict" {
 test "the recommended density is as near to water as the range allows" {
   expect outline([interval(30, 1900)]) == "1 safe 1000"
   expect outline([interval(500, 900)]) == "1 safe 900"
+}
+
+test "a density is rounded up to a multiple of the mix, unless it is one" {
+  expect outline([interval(1225, 1900)], mix: 50) == "1 safe 1250"
+  expect outline([interval(1201, 1900)], mix: 50) == "1 safe 1250"
+  expect outline([interval(30, 1900)], mix: 50) == "1 safe 1000"
+  expect outline([interval(30, 1900)], mix: 30) == "1 safe 1020"
+  expect outline([interval(0, 0)], mix: 500) == "1 safe 0"
+}
+
+test "a density is rounded as far as the top of the section's range, and no further" {
+  expect outline([interval(1225, 1250)], mix: 50) == "1 safe 1250"
+  expect outline([interval(1225, 1249)], mix: 50) == "1 safe 1225"
+  expect outline([interval(1100, 1249), interval(1225, 1900)], mix: 50) == "2 safe 1225"
+}
+
+test "a density isn't rounded down, even to a multiple that's in the range" {
+  expect outline([interval(500, 900)], mix: 200) == "1 safe 900"
+  expect outline([interval(500, 1010)], mix: 30) == "1 safe 1000"
 }
 
 test "untested rock makes its section unknown, and doesn't hide a conflict across it" {

@@ -6,7 +6,7 @@ import ./carry { Correlation }
 import ./hole { Hole }
 import ./input { BadTable }
 import ./intervals { Step }
-import ./lining
+import ./lining { Mix }
 import ./report
 import ./site { Density, Settings, Site, Unjudged }
 import ./units { metres }
@@ -26,6 +26,7 @@ data Options {
   step: Step = 50,  // the longest interval, in whole metres
   margin: Density = 30,  // how far to stay from each failure, in kg/m3
   heaviest: Density = 2500,  // the heaviest fluid that can be mixed, in kg/m3
+  mix: Mix = 1,  // the step in which the rig mixes, in kg/m3. Recommended densities round up to it
   jointed: Bool,  // the rock has cracks already, which open at the least ground stress
 } where old_path is none or layers is not none, "--old-path needs --layers"
 
@@ -77,7 +78,7 @@ fn run(options: Options) -> Text {
         and settings.margin == options.margin
         and settings.heaviest == options.heaviest
         and settings.is_jointed == options.jointed
-        and result == report.as_text(site, lining.plan(assessed), settings)
+        and result == report.as_text(site, lining.plan(assessed), settings, options.mix)
     }
   }
 
@@ -109,7 +110,7 @@ fn run(options: Options) -> Text {
   }
 
   assessed = intervals.assess(site, settings, options.step) catch e { fail explain(e, options) }
-  report.as_text(site, lining.plan(assessed), settings)
+  report.as_text(site, lining.plan(assessed), settings, options.mix)
 }
 
 fn main() -> u8 {

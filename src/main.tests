@@ -35,7 +35,7 @@ test "the example gives its report" with scenarios {
     write_file("s", example_stresses)
     write_file("w", example_water)
     write_file("p", example_path)
-    expect run_command("{tables} --step 500")
+    expect run_command("{tables} --step 500 {each("", "--mix 1")}")
       == CommandResult { stdout: example_report.utf8_lossy() }
   })
 }
@@ -63,6 +63,10 @@ test "each option reaches the range" with scenarios {
     expect report_with("--heaviest 1900").contains(" 1433-1900 ")
     expect report_with("--jointed").contains(" 1433-1754 ")
   })
+}
+
+test "the help lists --mix" with scenarios {
+  with_tool(() => { expect run_command("--help").stdout.contains("--mix N") })
 }
 
 test "with no tests, nothing is called safe and nothing is recommended" with scenarios {
@@ -145,6 +149,11 @@ test "a bad option is refused, with no report" with scenarios {
     (option, message) = each(
       ("--step 0", "--step must be 1 to 100000"),
       ("--margin -1", "--margin must be 0 to 13500"),
+      ("--mix 0", "--mix must be 1 to 500"),
+      ("--mix 501", "--mix must be 1 to 500"),
+      ("--mix -10", "--mix must be 1 to 500"),
+      ("--mix 2.5", "--mix has to be an integer"),
+      ("--mix 10 --mix 10", "--mix was given twice"),
       ("--joints", "unknown option --joints"),
     )
     expect run_command("{tables} {option}")

@@ -4,25 +4,25 @@ import ./beds { Beds, Run }
 import ./coverage
 import ./hole { Hole }
 import ./intervals { Interval }
-import ./lining { Section }
+import ./lining { Mix, Section }
 import ./site { Settings, Site }
 import ./units { metres }
 import ./window { Limit }
 
-pub fn as_text(site: Site, sections: [Section], settings: Settings) -> Text {
+pub fn as_text(site: Site, sections: [Section], settings: Settings, mix: Mix) -> Text {
   claim result.ends_with("\n{verdict(sections)}\n")
 
   "Depths are in metres along the hole. Densities are in kg/m3, "
     + "with a margin of {settings.margin}.\n\n{interval_table(site, sections)}\n"
-    + advice(sections).join("")
+    + advice(sections, mix).join("")
     + core_paragraph(site, sections)
     + "\n{verdict(sections)}\n"
 }
 
 // Describes each section in order, with the lining between each two.
-fn advice(sections: [Section]) -> List<Text> {
+fn advice(sections: [Section], mix: Mix) -> List<Text> {
   claim result.size == max(2 * sections.size - 1, 0)
-  claim every i, section in sections { result[2 * i] == section_lines(i + 1, section) }
+  claim every i, section in sections { result[2 * i] == section_lines(i + 1, section, mix) }
   claim every i in 1..sections.size {
     result[2 * i - 1] == lining_line(sections[i - 1], sections[i])
   }
@@ -32,7 +32,7 @@ fn advice(sections: [Section]) -> List<Text> {
     invariant parts.size == max(2 * i - 1, 0)
 
     if i > 0 { parts.push(lining_line(sections[i - 1], section)) }
-    parts.push(section_lines(i + 1, section))
+    parts.push(section_lines(i + 1, section, mix))
   }
 
   parts
@@ -142,8 +142,8 @@ fn at_least(limit: Limit) -> Text { "at least {limit.density} ({with_depth(limit
 
 fn at_most(limit: Limit) -> Text { "at most {limit.density} ({with_depth(limit)})" }
 
-fn section_lines(number: Int, section: Section) -> Text {
-  claim if section.recommended() is some(density) {
+fn section_lines(number: Int, section: Section, mix: Mix) -> Text {
+  claim if section.recommended(mix) is some(density) {
     result.starts_with(
       "Section {number}, {metres(section.top())} to {metres(section.bottom())} m: {section.status().name}. Recommended density {density}."
     )
@@ -156,7 +156,7 @@ fn section_lines(number: Int, section: Section) -> Text {
   place = "Section {number}, {metres(section.top())} to {metres(section.bottom())} m"
   untested = untested_length(section)
   caveat = if untested > 0 { " {metres(untested)} m of it has no strength test." } else { "" }
-  recommendation = section.recommended().map(density => "Recommended density {density}.")
+  recommendation = section.recommended(mix).map(density => "Recommended density {density}.")
     else "No density is recommended."
   "{place}: {section.status().name}. {recommendation}{caveat}\n  {needs(section)}\n"
 }
