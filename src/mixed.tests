@@ -1,4 +1,4 @@
-// Whole reports with --mix, as those who asked for it wrote them out.
+// Reports with --mix. The whole ones are as those who asked for it wrote them out.
 import server/scenarios { run_command, write_file }
 import ./main
 
@@ -197,5 +197,26 @@ test "a density is rounded with --layers" with scenarios {
       Verdict: unknown, since 45.00 m has no strength test. What is known takes 0 linings.
 
       """
+  })
+}
+
+test "a density that would be too heavy for the rock stays exact, with a warning" with scenarios {
+  with_slanted_hole(() => {
+    expect report_with("--mix 200")
+      == report_with("")
+        .replace(
+          "132.82 m of it has no strength test.",
+          "132.82 m of it has no strength test. The density isn't rounded, since the next multiple of 200 is too heavy.",
+        )
+        .replace("Recommended density 1717.", "Recommended density 1800.")
+  })
+}
+
+test "a density is never rounded past the heaviest fluid" with scenarios {
+  with_upright_hole(() => {
+    expect report_with("--mix 50 --heaviest 1050").contains("safe. Recommended density 1050.\n")
+    expect report_with("--mix 50 --heaviest 1049").contains(
+      "safe. Recommended density 1031. The density isn't rounded, since the next multiple of 50 is too heavy.\n"
+    )
   })
 }

@@ -158,7 +158,15 @@ fn section_lines(number: Int, section: Section, mix: Mix) -> Text {
   caveat = if untested > 0 { " {metres(untested)} m of it has no strength test." } else { "" }
   recommendation = section.recommended(mix).map(density => "Recommended density {density}.")
     else "No density is recommended."
-  "{place}: {section.status().name}. {recommendation}{caveat}\n  {needs(section)}\n"
+  warning = mix_warning(section, mix)
+  "{place}: {section.status().name}. {recommendation}{caveat}{warning}\n  {needs(section)}\n"
+}
+
+// Without this, a crew would round the density up by hand.
+fn mix_warning(section: Section, mix: Mix) -> Text {
+  density = section.recommended(mix) else return ""
+  if density % mix == 0 { return "" }
+  " The density isn't rounded, since the next multiple of {mix} is too heavy."
 }
 
 fn needs(section: Section) -> Text {
