@@ -14,7 +14,7 @@ fn write_table(name: Str, columns: Str, rows: [Text]) {
   write_file(name, "{columns}\n{rows.join("\n")}\n")
 }
 
-fn printed_report(trial: Trial) -> Text {
+fn printed_report(trial: Trial, mix: Int) -> Text {
   write_table(
     "c",
     "top_tvd_m,bottom_tvd_m,ucs_mpa,tensile_mpa,friction_deg,poisson",
@@ -44,7 +44,8 @@ fn printed_report(trial: Trial) -> Text {
 
   settings = trial.settings
   options = "--step {trial.step} --margin {settings.margin} --heaviest {settings.heaviest}"
-    + if settings.is_jointed { " --jointed" } else { "" }
+    + (if settings.is_jointed { " --jointed" } else { "" })
+    + (if mix > 1 { " --mix {mix}" } else { "" })
   result = run_command("--cores c --stresses s --water w --path p {options}")
   expect result.exit_code == 0 and result.stderr == ""
   result.stdout
@@ -95,16 +96,27 @@ fn summarize(intervals: [Interval]) -> Summary {
 
 fn Summary.has_range(self) -> Bool { @low.density <= @high.density }
 
-fn Summary.heading(self, number: Int) -> Text {
+fn Summary.heading(self, number: Int, mix: Int) -> Text {
   status = if not @has_range() { "unsafe" } else if @untested > 0 { "unknown" } else { "safe" }
-  advice = if @has_range() and @untested < @bottom - @top {
-    "Recommended density {max(@low.density, min(@high.density, 1000))}."
+  has_density = @has_range() and @untested < @bottom - @top
+  exact = max(@low.density, min(@high.density, 1000))
+  var rounded = exact
+  while rounded % mix != 0 { rounded += 1 }
+
+  is_too_heavy = has_density and rounded > @high.density
+  advice = if has_density {
+    "Recommended density {if is_too_heavy { exact } else { rounded }}."
   } else {
     "No density is recommended."
   }
 
   "Section {number}, {in_metres(@top)} to {in_metres(@bottom)} m: {status}. {advice}"
-    + if @untested > 0 { " {in_metres(@untested)} m of it has no strength test." } else { "" }
+    + (if @untested > 0 { " {in_metres(@untested)} m of it has no strength test." } else { "" })
+    + if is_too_heavy {
+      " The density isn't rounded, since the next multiple of {mix} is too heavy."
+    } else {
+      ""
+    }
 }
 
 fn Summary.needs(self) -> Text {
@@ -146,7 +158,7 @@ fn verdict_on(summaries: [Summary]) -> Text {
   }
 }
 
-fn expect_report(text: Str, sections: [Section], trial: Trial) {
+fn expect_report(text: Str, sections: [Section], trial: Trial, mix: Int) {
   [preface, grid, advice, verdict] = text.split_text("\n\n").list() else panic("it has four parts")
   expect preface.ends_with(" with a margin of {trial.settings.margin}.")
 
@@ -163,7 +175,7 @@ fn expect_report(text: Str, sections: [Section], trial: Trial) {
       expected.push(lining_between(summaries[i - 1], summaries[i]))
     }
 
-    expected.extend([summaries[i].heading(i + 1), summaries[i].needs()])
+    expected.extend([summaries[i].heading(i + 1, mix), summaries[i].needs()])
   }
 
   expect rows.size == row_count
@@ -183,6 +195,7 @@ const phrases: List<Text> = [
   "it sets apart",
   "No pressure avoids",
   "joints opening",
+  "isn't rounded",
 ]
 
 test "the report has each interval, range, lining and density that was worked out" with scenarios {
@@ -192,8 +205,9 @@ test "the report has each interval, range, lining and density that was worked ou
     for i in 0..30 {
       var trial = deep_trial(edit rng)
       if i % 10 == 0 { trial.site.tests.clear() }
-      report = printed_report(trial)
-      expect_report(report, lining.plan(assess(trial.site, trial.settings, trial.step)), trial)
+      mix = [1, 10, 1, 25, 50, 1, 333][i % 7]
+      report = printed_report(trial, mix)
+      expect_report(report, lining.plan(assess(trial.site, trial.settings, trial.step)), trial, mix)
       reports.push(report)
     }
 

@@ -52,3 +52,25 @@ END {
   if (reached != "100000.00") refuse("the report ends at " reached)
   if (recommended < 10) refuse("too few sections to test the rule")
 }' report
+
+# With --mix, each density is rounded up or, if that would leave its section's range, has a warning.
+# Nothing else changes.
+"$PROGRAM" --cores cores.csv --stresses stresses.csv --water water.csv --path path.csv --step 1 \
+  --mix 50 > mixed
+
+awk '
+$8 == "Recommended" {
+  getline needs
+  split(needs, parts, "at most ")
+  density = int(($10 + 49) / 50) * 50
+  if (density <= parts[2] + 0) {
+    $10 = density "."
+    rounded++
+  } else {
+    $0 = $0 " The density isn\047t rounded, since the next multiple of 50 is too heavy."
+    exact++
+  }
+  $0 = $0 "\n" needs
+}
+{ print }
+END { if (!rounded || !exact) print "too few sections to test --mix" }' report | diff - mixed
