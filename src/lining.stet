@@ -118,6 +118,16 @@ pub type Mix = Int where 1 <= it <= 500
 pub fn Section.recommended(self, mix: Mix) -> Int? {
   claim if result is some(density) { @suits(density) }
   claim (result is not none) == any interval in @intervals { interval.status() == :safe }
+  claim if mix == 1 { result == @unrounded() }
+
+  // It's never lighter, and only changes to a multiple. It takes the first one that suits.
+  claim if result is some(density) and @unrounded() is some(least) {
+    density >= least and (density == least or density % mix == 0) and every other: Int {
+      if other >= least and other % mix == 0 and @suits(other) {
+        density % mix == 0 and density <= other
+      }
+    }
+  }
 
   exact = try @unrounded()
   rounded = exact.round_up(mix)
