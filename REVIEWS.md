@@ -79,3 +79,86 @@ These follow the notes or the CSV format, but could hurt a user. Only the last g
 - **A fluid that can't be made is still called safe.** Dry rock that cracks easily gave a safe range
   of 30 to 46, and recommended 46, which is far lighter than any liquid. A range of 1378 to 1477 is
   safe with `--mix 500` too, though that line does say that it isn't rounded (see NOTES.md).
+
+## 2027-01-07, a second review, of f94dec2
+
+I looked where the first review didn't, and found three more bugs. None calls a bad density safe.
+The code hasn't changed, so the first review's bugs are still open.
+
+### What I tried
+
+- 3,000 random sites that build to level or nearly so, against my own model of the wall. They had no
+  margin, rock with no strength, friction of 0 to 80 degrees, water up to the least stress, and holes
+  on or just off a principal stress. I checked 300,000 centimetres, taking some from every safe metre
+  beside an unsafe one. No range failed.
+- 600 sites whose pressure rises over 2 to 50 m, each against the same hole with a station at every
+  centimetre. 10 were safe with a lining too many (bug 1), and 6 had the wrong verdict.
+- 5,000 sites with `--layers` a few centimetres thick, against exact fractions. They had repeated
+  layers, old holes that are all but level, and new ones that climb back through the layers. Each
+  centimetre's layer, whether it was unknown, and the lines on core all agreed.
+- 10,000 sites of zeros, tiny values and limits. About half were refused, and none crashed.
+- Byte-order marks, UTF-16, 16,384 columns, `NA` for a blank, escapes in names, and other spellings of
+  the options. Tables reached through links, the report piped back in, and a closed output.
+
+The cases use the first review's tables, apart from those that they give.
+
+### Bugs, worst first
+
+**1. A safe hole is given a lining that it doesn't need.** This is akin to the first review's bug 1,
+but here the rise takes 5 m, no metre is unsafe, and nothing in the report looks wrong.
+
+    cores     0,2000,30,0.1,35,0.25
+    stresses  0,0,0,0,0  300,6.9,3.7,3.7,0  305,7,6.5,6.5,0  355,8.2,7.6,7.6,0
+    water     0,0  300,3  305,5.6  355,6.5
+    path      0,0,0  355,0,0
+
+- Right: safe, with 1 lining. A density of 1496 suits the hole down to 302.60 m, and 1903 all of the
+  rest. My model agrees at every centimetre. So does the program, if the same straight path gets the
+  station `302.6,0,0`. The spec asks where lining "must" go, and NOTES.md only lets it be a metre out.
+- Seen: "Verdict: safe, with 2 linings", at 302.00 and 304.00 m. README.md warns of a wrong "unsafe",
+  but not of this. (That wrong "unsafe" also came with some rises of 2 m.)
+
+**2. A stress log whose direction wavers takes minutes, with only 30 tests on the rock.** The first
+review needed 1,000 tests to reach one minute.
+
+    cores     0,3000,U,3,35,0.25, for each U from 30 to 59
+    stresses  a row each 0.15 m from 0 to 3000, at 0.023, 0.019 and 0.016 MPa for each metre,
+              with azimuths of 40 and 41 in turn
+    water     0,0  3000,30
+    path      0,0,0  500,0,0  1500,40,100  3000,40,100
+
+- Right: seconds. The first test alone gives the very same report in 5 s, and all 30 take 9 s if every
+  azimuth is 40.
+- Seen: 160 s. Ten layers with 30 unlike tests each, and azimuths scattered by 3 degrees, took 130 s.
+
+**3. A path that ends back at the surface is accepted.** This is harmless. Give the path as
+`0,0,0  100,90,0  200,180,0`, or as `0,60,0  100,120,0`.
+
+- Right: exit 2, since NOTES.md says that a path is refused if it reaches the surface again.
+- Seen: exit 0 and "Verdict: safe", with a last vertical depth of 0.00.
+
+### For the owner to decide
+
+- **The hole has no width, so a level one can be safe a centimetre above rock that can't stand.** Take
+  the cores `0,818.32,30,3,35,0.25  818.32,2000,2,0.1,15,0.35` and the path
+  `0,0,0  500,0,0  1000,90,0  2000,90,0`. The last kilometre runs at 818.31 m, so any real bit cuts the
+  weak rock. The verdict is safe, with no warning. With the boundary at 818.30 m, 1002.51 m is unsafe.
+- **Having no core from the upper hole can remove a lining.** Take the tables below. 1866 is
+  recommended from the surface, and "What is known takes 0 linings". Yet the least stress above 1500 m
+  is worth only 1291, and the same rock, if tested from 0, takes at most 1533 and needs a lining. The
+  section is marked unknown, but nothing says that the given stresses speak against its density.
+
+      cores     1500,2000,30,3,35,0.25
+      stresses  0,0,0,0,40  1500,34.5,22,19,40  1500,34.5,33,32,40  2000,46,44,42,40
+      water     0,0  1500,15  1500,27  2000,36
+      path      0,0,0  2000,0,0
+
+- **`--jointed` does nothing where the stresses stop.** It brings that lining back. But leave out the
+  first two rows of those stresses, and it's 1866 and 0 linings again, with no word of the missing rows.
+- **A section with no test at all still prints a range.** With no rows in the cores, it says "No density
+  is recommended", and then "It needs at least 1050 (water inflow at 999.99 m) and at most 2500
+  (heaviest fluid)", in the same words as a safe section. README.md says that such a range isn't printed.
+- **A row's two pressures can be from different depths, which it doesn't give.** With the cores
+  `0,2000,30,0,35,0.25` and the stresses `0,0,0,0,40  10,0.23,0.15,0.14,40  2000,46,38,32,40`, the first
+  row is safe between "water inflow 0.50 MPa" and "fracture 0.17 MPa". Its densities are right, but the
+  pressures can't be used as limits.
