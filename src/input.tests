@@ -143,3 +143,31 @@ test "layers may touch, and may only overlap where one is repeated from the old 
   expect layer_refusal("a,0,9,0,5\na,1,2,5,6\n{each("b", "A")},8.99,12,,")
     == "this overlaps line 2 in the old hole, and has another name, on line 4"
 }
+
+// As they're written in the file, by someone who means a lone quote as "the same as above".
+const dittoed_cells: List<Text> = ["\"", "\"", "\"", "\" ", "", "lab A", "\"grey, fine\""]
+
+test "a table with ditto marks anywhere in its rows is read in full, or else refused" {
+  var rng = random.new(9), read_count = 0
+  for _ in 0..20_000 {
+    count = rng.between(1, 4)
+    var rows: List<List<Text>> = [["tvd_m", "pressure_mpa"]]
+    for i in 0..count { rows.push(["{i}", "1"]) }
+    for _ in 0..rng.below(5) {
+      column = rng.below(rows[0].size + 1)
+      for i, edit row in rows {
+        row.insert(
+          column,
+          if i == 0 { "note" } else { dittoed_cells[rng.below(dittoed_cells.size)] },
+        )
+      }
+    }
+
+    text = rows.map(row => row.join(",")).join(if rng.chance(0.5) { "\n" } else { "\r\n" })
+    water = read_water(text) catch _ { continue }
+    expect water.readings.map(reading => reading.depth) == List.filled_by(count, i => 100 * i)
+    read_count += 1
+  }
+
+  expect read_count > 4000
+}
