@@ -2,11 +2,9 @@
 
 ## Open questions about the spec
 
-- What should `--mix` recommend when the next multiple is above a section's range? With a range of
-  1225 to 1395 and `--mix 200`, the ticket's rounding gives 1400, which breaks rule 3 and the spec. No
-  other multiple will do either, since rule 8 forbids a lighter one. For now the section keeps its exact
-  figure, 1225, and its line says that it isn't rounded. The alternatives are to recommend no density
-  there, or to allow a lighter multiple where the range has one, such as 800 in 500 to 900.
+- Is it right to refuse a little more than a cell with a line break and a row's commas? Three ditto
+  marks side by side (`",","`) on two rows hide the second, and leave that cell two commas short. Rule
+  10 comes first, so the commas of the row's one-line cells count too, if those cells begin with one.
 
 ## Rules that must always hold
 
@@ -22,6 +20,7 @@
    is lost, however thin it becomes.
 8. Rounding never makes a recommended density lighter.
 9. `--mix 1` gives the same answers as no `--mix`, and rounds nothing.
+10. No row of a table is silently lost inside another row's cell.
 
 ## Other rules
 
@@ -56,6 +55,8 @@
 - A row whose horizontal stresses are equal, such as a row of zeros, has no direction. Its azimuth is
   ignored, and the stresses beside it keep the direction of the next row on that side.
 - A path is refused if it reaches the surface again, or reverses between two stations.
+- A table is refused if a cell holds a line break, including Unicode's others, and at least as many
+  commas as separate the cells of its first row. The line where that cell's row begins is named.
 - Depths go up to 100 km, stresses, strengths and pressures to 10,000 MPa, and friction to 80 degrees.
 - An option that's given twice is refused. Tests from several old holes go in one table, by vertical
   depth, since `--layers` follows just one old hole.

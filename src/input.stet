@@ -167,9 +167,7 @@ pub fn read_layers(text: Str, old_end: Depth) -> Beds {
 
 fn layer_row(row: LayerRow, old_end: Depth) -> beds.Row {
   if row.name.is_blank() { fail BadTable { message: "name is blank" } }
-  if row.name.chars.any(c => is_line_break(c)) {
-    fail BadTable { message: "name has a line break" }
-  }
+  if has_line_break(row.name) { fail BadTable { message: "name has a line break" } }
 
   old_depths = depth_pair(row.old_top_md_m, row.old_bottom_md_m, "old_top_md_m", "old_bottom_md_m")
   new_depths =
@@ -183,7 +181,9 @@ fn layer_row(row: LayerRow, old_end: Depth) -> beds.Row {
 }
 
 // From line feed to carriage return, and Unicode's next line, line and paragraph separators.
-fn is_line_break(c: Char) -> Bool { Int(c) is 0x0a..=0x0d | 0x85 | 0x2028 | 0x2029 }
+fn has_line_break(text: Str) -> Bool {
+  text.chars.any(c => Int(c) is 0x0a..=0x0d | 0x85 | 0x2028 | 0x2029)
+}
 
 fn depth_pair(top: Metres?, bottom: Metres?, top_name: Str, bottom_name: Str) -> Run? {
   match (top, bottom) {
@@ -198,6 +198,12 @@ fn depth_pair(top: Metres?, bottom: Metres?, top_name: Str, bottom_name: Str) ->
 data Table<Row> { rows: List<Row>, lines: List<Int> }
 
 fn read_table<Row: csv.Csv + Owned>(text: Str) -> Table<Row> {
+  hiding = line_that_hides_a_row(text) catch e { fail BadTable { message: "{e}" } }
+  if hiding is some(line) {
+    problem = "a quoted cell seems to hold another row, as ditto marks (\") would make it"
+    fail BadTable { message: "{problem}, on line {line}" }
+  }
+
   wanted = csv.column_names<Row>()
   numbered = number_other_columns(text, wanted) catch e { fail BadTable { message: "{e}" } }
   var reader = csv.named_reader(numbered, ',') catch e { fail BadTable { message: "{e}" } }
@@ -220,6 +226,27 @@ fn read_table<Row: csv.Csv + Owned>(text: Str) -> Table<Row> {
   }
 
   Table { rows, lines }
+}
+
+// A ditto mark opens a quote, which takes in all that lies before the next one.
+fn line_that_hides_a_row(text: Str) -> Int? {
+  var reader = csv.reader(text, ',')
+  if not (text.has('"') and reader.next()) { return none }
+  separators = reader.row.size - 1
+  while not hides_a_row(reader.row, separators) {
+    if not reader.next() { return none }
+  }
+
+  reader.line
+}
+
+fn hides_a_row(cells: [Text], separators: Int) -> Bool {
+  // Two ditto marks on one line take some of the commas, in a cell that begins with one.
+  taken = cells.sum(cell => {
+    if cell.trim().starts_with(",") and not has_line_break(cell) { cell.count(",") } else { 0 }
+  })
+
+  cells.any(cell => has_line_break(cell) and cell.count(",") + taken >= separators)
 }
 
 fn plain_name(heading: Str) -> Text { heading.trim().lower_ascii() }

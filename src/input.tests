@@ -171,3 +171,23 @@ test "a table with ditto marks anywhere in its rows is read in full, or else ref
 
   expect read_count > 4000
 }
+
+const hidden_row = "a quoted cell seems to hold another row, as ditto marks (\") would make it"
+
+fn water_refusal(text: Str) -> Text { refusal(() => read_water("tvd_m,pressure_mpa,{text}")) }
+
+test "a cell is refused if it has both a line break and a row's commas" {
+  line_break = each("\n", "\r\n", "\r", "\u{2028}")
+  expect water_refusal("a,b\n0,0,\"x\ny\",\n5,1,\"x\ny\",\"a,b,{line_break}c,d\"")
+    == "{hidden_row}, on line 4"
+  expect water_refusal("a,b\n5,1,\"a,b,c,d,e\",\"a,b{line_break}c,d\"") == "accepted"
+  expect water_refusal("a,b\n5,1,\",,{line_break}\",\"{line_break}a,b,\"") == "accepted"
+}
+
+test "the first row can't hide one either" {
+  expect water_refusal("\"\n0,0,\"\n5,1,x") == "{hidden_row}, on line 1"
+}
+
+test "three ditto marks side by side are refused, though no one cell has a row's commas" {
+  expect water_refusal("a,b,c\n0,0,x,y,z\n5,1,\",\",\"\n9,2,\",\",\"") == "{hidden_row}, on line 3"
+}
