@@ -79,3 +79,22 @@ test "a note may have a line break and fewer commas than a row" with scenarios {
       """
   })
 }
+
+test "a limit that's exactly a whole density is that density, at either end" with scenarios {
+  with_site(() => {
+    write_stresses("0,0,0,0,40\n2000,46,42,39.2266,40")
+    write_water("0,0\n2000,19.6133")
+    expect report_with("--step 1000 --margin 50 --mix 50 --jointed") == """
+      Depths are in metres along the hole. Densities are in kg/m3, with a margin of 50.
+
+      Section  From       To  To (vertical)  Status  Range      Lower limit            Upper limit
+            1  0.00  1000.00        1000.00  safe    1050-1950  water inflow 9.81 MPa  joints opening 19.61 MPa
+
+      Section 1, 0.00 to 1000.00 m: safe. Recommended density 1050.
+        It needs at least 1050 (water inflow at 999.99 m) and at most 1950 (joints opening at 999.99 m).
+
+      Verdict: safe, with 0 linings.
+
+      """
+  })
+}
