@@ -1,4 +1,6 @@
+import random
 import ./hole { Station }
+import ./profile { Reading }
 import ./samples { core, no_margin, upright_site, water }
 
 fn limits(site: Site, depth: Depth, settings: Settings = no_margin) -> Text {
@@ -66,4 +68,45 @@ test "a hole that isn't underground is refused" {
   top = Station { depth: 0, inclination: each(90.0, 120.0), azimuth: 0.0 }
   site = Site { ..upright_site(100, []), hole: Hole([top, Station { ..top, depth: 100 }]) }
   expect limits(site, 0) fails Unjudged { problem: :above_ground, .. }
+}
+
+// Returns the limit that one cause puts on an upright hole, in ground where that's worth `density`
+// at every depth.
+fn limit_from(cause: Cause, density: F64, depth: Depth, margin: Density) -> Limit {
+  // These are the textbook's, for equal stresses all round in dry rock with 30 degrees of friction.
+  pressure = density * 9.80665 * 2000.0 / 1e6
+  (stress, compressive) = match cause {
+    :collapse => (2.0 * pressure, 0.0)
+    :shear => (pressure / 1.5, 0.0)
+    :fracture => (pressure / 2.0, 10_000.0)
+    else => (pressure, 10_000.0)
+  }
+
+  stresses = Profile.new([(0, 0.0), (200_000, stress)].map(((at, all)) => Reading {
+    depth: at,
+    value: GroundStress { vertical: all, max_horizontal: all, min_horizontal: all, azimuth: 0.0 },
+  }))
+
+  site = Site {
+    ..upright_site(200_000, [core(0, 200_000, compressive, tensile: 0.0)]),
+    stresses,
+    water: water([(0, 0.0), (200_000, if cause == :water { pressure } else { 0.0 })]),
+  }
+
+  settings = Settings { margin, heaviest: 13_500, is_jointed: cause == :joints }
+  window = site.window_at(depth, Layer { band: units.underground, tests: site.tests }, settings)
+  if cause is :water | :collapse { window.low } else { window.high }
+}
+
+test "any limit within a millionth of a whole density is that density, and others round inward" {
+  cause: Cause = each(:water, :collapse, :shear, :fracture, :joints)
+  inward = if cause is :water | :collapse { 1 } else { -1 }
+  var rng = random.new(10)
+  for _ in 0..200 {
+    (density, depth, margin) = (rng.between(100, 3000), rng.below(200_000), rng.below(100))
+    for (offset, rounding) in [(0.0, 0), (0.9e-6, 0), (-0.9e-6, 0), (1.1e-6, 1), (-0.5, 0)] {
+      limit = limit_from(cause, F64(density) + F64(inward) * offset, depth, margin)
+      expect limit.cause == cause and limit.density == density + inward * (margin + rounding)
+    }
+  }
 }
