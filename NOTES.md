@@ -39,7 +39,8 @@
 - An interval ends at each edge of a test, at each new top and bottom in `--layers`, at each multiple
   of `--step`, and where its section's range runs out. That last place is found to within a metre, and
   errs on the cautious side.
-- Ranges are rounded inward to whole kg/m3, and include both ends.
+- Ranges are rounded inward to whole kg/m3, and include both ends. A limit within a millionth of a
+  kg/m3 of a whole density counts as that density, at either end.
 - Each section goes as deep as it can, whatever `--step` is.
 - The recommended density is the one in the section's range that's nearest to water's 1000 kg/m3,
   rounded up to a multiple of `--mix`. If that multiple is above the range, which `--heaviest` also

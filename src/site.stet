@@ -196,8 +196,11 @@ fn Column.at_most(self, pressure: F64, cause: Cause) -> Limit {
 
 const gravity = 9.80665
 
+// A density within a millionth of a whole one counts as that one, so that a float's error isn't
+// rounded into a whole kg/m3.
 fn density_for(megapascals: F64, height: F64) -> F64 {
-  megapascals * 1e6 / (gravity * height / 100.0)
+  density = megapascals * 1e6 / (gravity * height / 100.0)
+  if density.is_near(density.round(), 1e-6) { density.round() } else { density }
 }
 
 // The pressure is infinite for a wall that always fails, and its density is huge near the surface.
