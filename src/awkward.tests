@@ -98,3 +98,48 @@ test "a limit that's exactly a whole density is that density, at either end" wit
       """
   })
 }
+
+test "a density that may crack untested rock has a warning" with scenarios {
+  with_site(() => {
+    write_cores("1500,2000,30,3,35,0.25")
+    write_stresses("0,0,0,0,40\n1500,34.5,22,19,40\n1500,34.5,33,32,40\n2000,46,44,42,40")
+    write_water("0,0\n1500,15\n1500,27\n2000,36")
+    write_path("0,0,0\n2000,0,0")
+    expect report_with("--step 2000") == """
+      Depths are in metres along the hole. Densities are in kg/m3, with a margin of 30.
+
+      Section     From       To  To (vertical)  Status   Range      Lower limit             Upper limit
+            1     0.00  1500.00        1500.00  unknown  ?          no strength test
+            1  1500.00  2000.00        2000.00  safe     1866-2468  water inflow 36.00 MPa  fracture 49.00 MPa
+
+      Section 1, 0.00 to 2000.00 m: unknown. Recommended density 1866. 1500.00 m of it has no strength test.
+        It needs at least 1866 (water inflow at 1999.99 m) and at most 2468 (fracture at 1999.99 m).
+        Its untested rock may crack, since the least ground stress there allows at most 1261.
+
+      Verdict: unknown, since 1500.00 m has no strength test. What is known takes 0 linings.
+
+      """
+  })
+}
+
+test "so has one that's only too heavy once it's rounded" with scenarios {
+  with_site(() => {
+    write_cores("300,2000,30,3,35,0.25")
+    write_stresses("0,0,0,0,40\n300,6.9,4.5,3.75,40\n300,6.9,5.7,4.8,40\n2000,46,38,32,40")
+    write_water("0,0\n300,3\n1000,11.7")
+    expect report_with("--step 1000 --mix 50") == """
+      Depths are in metres along the hole. Densities are in kg/m3, with a margin of 30.
+
+      Section    From       To  To (vertical)  Status   Range      Lower limit             Upper limit
+            1    0.00   300.00         300.00  unknown  ?          no strength test
+            1  300.00  1000.00        1000.00  safe     1224-2040  water inflow 11.70 MPa  fracture 20.30 MPa
+
+      Section 1, 0.00 to 1000.00 m: unknown. Recommended density 1250. 300.00 m of it has no strength test.
+        It needs at least 1224 (water inflow at 999.99 m) and at most 2040 (fracture at 999.99 m).
+        Its untested rock may crack, since the least ground stress there allows at most 1244.
+
+      Verdict: unknown, since 300.00 m has no strength test. What is known takes 0 linings.
+
+      """
+  })
+}
