@@ -133,6 +133,20 @@ fn source(limit: Limit) -> Text {
   limit.cause.label + (limit.failure.map(failure => " at {in_metres(failure.depth)} m") else "")
 }
 
+// Takes the density from the section's line, which is what a crew would mix.
+fn crack_warning(heading: Str, section: Section, trial: Trial) -> Text? {
+  after = try heading.cut_text("Recommended density ").1
+  density = after.cut('.').0.to_int() else panic("it's a number")
+  var least = F64.infinity()
+  for interval in section.intervals.filter(part => not part.is_tested) {
+    for depth in interval.top..interval.bottom { least = min(least, trial.opening_density(depth)) }
+  }
+
+  most = (least + 1e-6).floor() - F64(trial.settings.margin)
+  if F64(density) <= most { return none }
+  "  Its untested rock may crack, since the least ground stress there allows at most {most}."
+}
+
 fn lining_between(above: Summary, below: Summary) -> Text {
   "Steel lining to {in_metres(below.top)} m: "
     + if not (above.has_range() and below.has_range()) {
@@ -175,7 +189,9 @@ fn expect_report(text: Str, sections: [Section], trial: Trial, mix: Int) {
       expected.push(lining_between(summaries[i - 1], summaries[i]))
     }
 
-    expected.extend([summaries[i].heading(i + 1, mix), summaries[i].needs()])
+    heading = summaries[i].heading(i + 1, mix)
+    expected.extend([heading, summaries[i].needs()])
+    if crack_warning(heading, section, trial) is some(warning) { expected.push(warning) }
   }
 
   expect rows.size == row_count
@@ -196,6 +212,7 @@ const phrases: List<Text> = [
   "No pressure avoids",
   "joints opening",
   "isn't rounded",
+  "may crack",
 ]
 
 test "the report has each interval, range, lining and density that was worked out" with scenarios {
