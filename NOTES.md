@@ -21,6 +21,8 @@
 8. Rounding never makes a recommended density lighter.
 9. `--mix 1` gives the same answers as no `--mix`, and rounds nothing.
 10. No row of a table is silently lost inside another row's cell.
+11. A recommended density above what the least ground stress allows in its section's untested rock
+    always carries a warning.
 
 ## Other rules
 
@@ -49,6 +51,9 @@
   rig can mix nothing in its range.
 - A section with some untested rock is unknown, but still gets a density for its tested intervals.
   One with no tested rock gets none.
+- The warning on untested rock sets the density, after `--mix`, against the most that `--jointed` would
+  allow. That's the lowest over the section's untested centimetres that the stresses cover, margin
+  included, and may be below 0. A density equal to it gets no warning. The warning changes nothing else.
 - Intervals that no density suits form a section of their own, and make the verdict unsafe. That
   includes untested rock whose water needs more than the heaviest fluid, though it stays unknown.
 - Between two rows, the horizontal stresses turn the shorter way, so 170 to 10 degrees is 20. A

@@ -143,3 +143,39 @@ test "so has one that's only too heavy once it's rounded" with scenarios {
       """
   })
 }
+
+// Returns the figure in each warning on untested rock.
+fn crack_limits(options: Str = "") -> List<Text> {
+  warning = "  Its untested rock may crack, since the least ground stress there allows at most "
+  report_with(options).lines().filter_map(line => Text(try line.strip_prefix(warning)))
+}
+
+test "a density that equals what the least stress allows has no warning" with scenarios {
+  with_site(() => {
+    // 1050 is recommended, and 1.0591182 MPa at 100 m is exactly 1080.
+    write_cores("100,2000,30,3,35,0.25")
+    (least, limits) = each((1.0591182, ""), (1.0591181, "1049."), (0.0, "-30."))
+    upper = each("{least},2,2", "2,2,{least}")
+    write_stresses("0,0,0,0,40\n100,{upper},40\n100,2.3,1.9,1.6,40\n2000,46,38,32,40")
+    expect crack_limits().join("") == limits
+  })
+}
+
+test "only untested rock that the stresses cover counts toward the warning" with scenarios {
+  with_site(() => {
+    write_cores("100,2000,30,9,35,0.25")
+    write_stresses("100,2.3,1,0.9,40\n2000,46,38,32,40")
+    expect crack_limits() == []
+    write_stresses("99.99,2.3,1,0.9,40\n2000,46,38,32,40")
+    expect crack_limits() == ["887."]
+    expect crack_limits("--jointed") == []
+  })
+}
+
+test "a section with no density has no warning" with scenarios {
+  with_site(() => {
+    write_cores("")
+    write_stresses("0,0,0,0,40\n2000,46,38,10,40")
+    expect crack_limits() == []
+  })
+}

@@ -1,6 +1,7 @@
 // Groups the intervals into sections that can each be drilled with one fluid. A section is lined
 // with steel before the next one is drilled, so its limits no longer apply.
 import ./intervals { Interval, Status }
+import ./site { Density, Site }
 import ./units { Depth }
 import ./window { Window }
 
@@ -132,6 +133,46 @@ pub fn Section.recommended(self, mix: Mix) -> Int? {
   exact = try @unrounded()
   rounded = exact.round_up(mix)
   if @window.has(rounded) { rounded } else { exact }
+}
+
+// Returns the most that joints would allow in the section's untested rock, if `density` is above
+// it.
+pub fn Section.exceeded_limit(self, density: Density, site: Site, margin: Density) -> Int? {
+  claim (result is not none) == @may_crack(density, site, margin)
+  claim if result is some(most) {
+    every other in 0..=density { (other > most) == @may_crack(other, site, margin) }
+  }
+
+  var most: Int = density
+  for at, interval in @intervals {
+    invariant most <= density and every other in 0..=density {
+      (other > most) == any done in @intervals[..at] { may_crack_at(done, other + margin, site) }
+    }
+
+    if interval.is_tested { continue }
+    spec above = most
+    for depth in interval.top..interval.bottom {
+      invariant most <= above and every other in 0..=density {
+        (other > most)
+          == (other > above
+            or any done in interval.top..depth { site.opens_joints(done, other + margin) })
+      }
+
+      if site.joints_limit(depth, margin) is some(limit) { most = min(most, limit) }
+    }
+  }
+
+  if most < density { most } else { none }
+}
+
+// This density is within the margin of the least ground stress, at some untested centimetre.
+pub spec fn Section.may_crack(self, density: Int, site: Site, margin: Density) -> Bool {
+  any interval in @intervals { may_crack_at(interval, density + margin, site) }
+}
+
+spec fn may_crack_at(interval: Interval, density: Int, site: Site) -> Bool {
+  not interval.is_tested
+    and any depth in interval.top..interval.bottom { site.opens_joints(depth, density) }
 }
 
 pub fn Section.status(self) -> Status {

@@ -5,7 +5,7 @@ import ./coverage
 import ./hole { Hole }
 import ./intervals { Interval }
 import ./lining { Mix, Section }
-import ./site { Settings, Site }
+import ./site { Density, Settings, Site }
 import ./units { metres }
 import ./window { Limit }
 
@@ -14,15 +14,18 @@ pub fn as_text(site: Site, sections: [Section], settings: Settings, mix: Mix) ->
 
   "Depths are in metres along the hole. Densities are in kg/m3, "
     + "with a margin of {settings.margin}.\n\n{interval_table(site, sections)}\n"
-    + advice(sections, mix).join("")
+    + advice(site, sections, settings.margin, mix).join("")
     + core_paragraph(site, sections)
     + "\n{verdict(sections)}\n"
 }
 
 // Describes each section in order, with the lining between each two.
-fn advice(sections: [Section], mix: Mix) -> List<Text> {
+fn advice(site: Site, sections: [Section], margin: Density, mix: Mix) -> List<Text> {
   claim result.size == max(2 * sections.size - 1, 0)
-  claim every i, section in sections { result[2 * i] == section_lines(i + 1, section, mix) }
+  claim every i, section in sections {
+    result[2 * i] == section_lines(i + 1, section, mix) + crack_warning(site, section, margin, mix)
+  }
+
   claim every i in 1..sections.size {
     result[2 * i - 1] == lining_line(sections[i - 1], sections[i])
   }
@@ -32,7 +35,7 @@ fn advice(sections: [Section], mix: Mix) -> List<Text> {
     invariant parts.size == max(2 * i - 1, 0)
 
     if i > 0 { parts.push(lining_line(sections[i - 1], section)) }
-    parts.push(section_lines(i + 1, section, mix))
+    parts.push(section_lines(i + 1, section, mix) + crack_warning(site, section, margin, mix))
   }
 
   parts
@@ -167,6 +170,18 @@ fn mix_warning(section: Section, mix: Mix) -> Text {
   density = section.recommended(mix) else return ""
   if density % mix == 0 { return "" }
   " The density isn't rounded, since the next multiple of {mix} is too heavy."
+}
+
+fn crack_warning(site: Site, section: Section, margin: Density, mix: Mix) -> Text {
+  claim if section.recommended(mix) is some(density) and section.may_crack(density, site, margin) {
+    result.starts_with("  Its untested rock may crack")
+  } else {
+    result == ""
+  }
+
+  density = section.recommended(mix) else return ""
+  most = section.exceeded_limit(density, site, margin) else return ""
+  "  Its untested rock may crack, since the least ground stress there allows at most {most}.\n"
 }
 
 fn needs(section: Section) -> Text {

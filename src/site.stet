@@ -90,16 +90,19 @@ pub spec fn Site.allows(self, depth: Depth, settings: Settings, density: Int) ->
     return false
   }
 
-  if settings.is_jointed and @stresses.span_at(level) is some(span) {
-    ground = profile.stress_at(span, height)
-    if not stays_under(heaviest, height, min(ground.vertical, ground.min_horizontal)) {
-      return false
-    }
-  }
-
+  if settings.is_jointed and @opens_joints(depth, heaviest) { return false }
   every core in @tests {
     if core.top <= level < core.bottom { @wall_stands(depth, core, lightest, heaviest) }
   }
+}
+
+// The stresses were given at this measured depth, and this density is above the least of them.
+pub spec fn Site.opens_joints(self, depth: Int, density: Int) -> Bool {
+  opaque
+  height = @hole.vertical_at(depth)
+  span = @stresses.span_at(@hole.level_at(depth)) else return false
+  ground = profile.stress_at(span, height)
+  not stays_under(density, height, min(ground.vertical, ground.min_horizontal))
 }
 
 spec fn Site.wall_stands(self, depth: Depth, core: CoreTest, lightest: Int, heaviest: Int) -> Bool {
@@ -147,7 +150,7 @@ pub fn Site.window_at(self, depth: Depth, layer: Layer, settings: Settings) -> W
   var window = Window.of_fluids(settings.heaviest)
   if water is some(pressure) { window = window.above(column.at_least(pressure, :water)) }
   if settings.is_jointed and ground is some(stress) {
-    window = window.below(column.at_most(min(stress.vertical, stress.min_horizontal), :joints))
+    window = window.below(column.at_most(stress.least(), :joints))
   }
 
   if layer.tests.is_empty() { return window }
@@ -170,6 +173,17 @@ pub fn Site.window_at(self, depth: Depth, layer: Layer, settings: Settings) -> W
   }
 
   window
+}
+
+// Returns the most that joints would allow at a measured depth, if the stresses there were given.
+pub fn Site.joints_limit(self, depth: Depth, margin: Density) -> Int? {
+  claim every density in 0..=13_500 {
+    (result is some(most) and density > most) == @opens_joints(depth, density + margin)
+  }
+
+  span = try @stresses.span_at(@hole.level_at(depth))
+  column = Column { depth, height: @hole.vertical_at(depth), margin }
+  column.at_most(profile.stress_at(span, column.height).least(), :joints).density
 }
 
 // The still fluid that fills the hole above a measured depth. Its height is in centimetres.

@@ -18,6 +18,9 @@ pub data GroundStress { vertical: F64, max_horizontal: F64, min_horizontal: F64,
 // If the horizontal stresses are equal, every azimuth describes them alike.
 pub fn GroundStress.has_direction(self) -> Bool { @max_horizontal != @min_horizontal }
 
+// Any cracks that are already there open at this pressure.
+pub fn GroundStress.least(self) -> F64 { min(@vertical, @min_horizontal) }
+
 // A stress tensor in MPa, whose z axis runs along the hole.
 pub data HoleStress { xx: F64, yy: F64, zz: F64, xy: F64, xz: F64, yz: F64 }
 

@@ -175,8 +175,10 @@ pub fn Trial.overload(self, depth: Int, density: Int, point_count: Int = 360) ->
 pub fn Trial.opening_density(self, depth: Int) -> F64 {
   vertical = @site.hole.vertical_at(depth)
   (above, below, part) = neighbours(@site.stresses.readings, vertical)
-  min(mix(above.vertical, below.vertical, part), mix(above.min_horizontal, below.min_horizontal, part))
-    / (9.80665e-8 * vertical)
+  min(
+    mix(above.vertical, below.vertical, part),
+    mix(above.min_horizontal, below.min_horizontal, part),
+  ) / (9.80665e-8 * vertical)
 }
 
 // Returns the values above and below a vertical depth, and how far it is from one to the other.
