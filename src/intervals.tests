@@ -1,9 +1,11 @@
+import random
 import ./beds { Beds, Row, Run }
 import ./carry { Correlation }
 import ./hole { Hole, Station }
 import ./profile { Profile, Reading }
 import ./samples { core, no_margin, upright_site, water }
 import ./stress { GroundStress }
+import ./trials { Trial, crowded_trial }
 
 fn outline(site: Site, step: Step = 1000) -> Text {
   assess(site, no_margin, step)
@@ -125,4 +127,27 @@ test "intervals end at each bed's edge, though the tests and the name are the sa
   site = Site { ..upright_site(1000, []), correlation }
   expect assess(site, no_margin, 1000).map(part => "{part.bottom} {part.bed else -1}")
     == ["130 -1", "410 0", "555 1", "556 -1", "1000 2"]
+}
+
+// Searches the wall for every test at both ends of every stretch, from the top down.
+fn plain_window(trial: Trial, interval: Interval) -> Window {
+  var window = Window.of_fluids(trial.settings.heaviest), top = interval.top
+  while top < interval.bottom {
+    bottom = min(stretch_bottom(trial.site, top, interval.layer), interval.bottom)
+    window = window.overlap(trial.plain_window_at(top)).overlap(trial.plain_window_at(bottom - 1))
+    top = bottom
+  }
+
+  window
+}
+
+test "each limit has the cause, pressure and depth that a search for every test gives" {
+  set_time_limit(120s)
+  var rng = random.new(11)
+  for _ in 0..12 {
+    trial = crowded_trial(edit rng)
+    for interval in assess(trial.site, trial.settings, trial.step) {
+      expect interval.window == plain_window(trial, interval)
+    }
+  }
 }

@@ -1,15 +1,17 @@
 // Random sites, and a slow model of what a fluid does in them. The model looks up its own tests and
 // readings, and shares only the hole's geometry with the program.
 import random
-import ./cores { CoreTest }
+import ./cores { CoreTest, Layer }
 import ./hole { Hole, Station }
 import ./intervals { Step }
 import ./profile { Profile, Reading }
 import ./samples { no_margin }
 import ./site { Settings, Site }
 import ./stress { GroundStress }
+import ./units { underground }
 import ./wall { Strength }
 import ./wall_model { Case }
+import ./window { Window }
 
 pub data Trial { site: Site, stations: List<Station>, settings: Settings, step: Step }
 
@@ -48,6 +50,24 @@ pub fn short_trial(edit rng: random.Rng) -> Trial {
   }
 
   Trial { site, stations, settings: no_margin, step: 3 }
+}
+
+// The same, where each test has some others that are all but alike, so that limits often tie.
+pub fn crowded_trial(edit rng: random.Rng) -> Trial {
+  var trial = short_trial(edit rng)
+  for core in copy trial.site.tests {
+    rock = core.strength
+    for strength in [
+      Strength { ..rock, compressive: rock.compressive + 1e-4 * rng.float() },
+      Strength { ..rock, tensile: rock.tensile + 1e-4 * rng.float() },
+    ] {
+      trial.site.tests.push(CoreTest { ..core, strength })
+    }
+  }
+
+  rng.shuffle(edit trial.site.tests)
+  trial.settings = Settings { margin: rng.below(50), heaviest: 2200, is_jointed: rng.chance(0.3) }
+  trial
 }
 
 // A hole of 0.6 to 2 km that may level out and rise, through rock whose stresses and water have
@@ -133,6 +153,22 @@ fn random_strength(edit rng: random.Rng, compressive: F64, tensile: F64) -> Stre
 pub fn Trial.tests_at(self, depth: Int) -> List<CoreTest> {
   vertical = @site.hole.vertical_at(depth)
   @site.tests.filter(core => F64(core.top) <= vertical < F64(core.bottom))
+}
+
+// Asks the program about one test at a time, so that it has no reason to pass over any.
+pub fn Trial.plain_window_at(self, depth: Int) -> Window {
+  var window = @window_with([], depth)
+  for core in @tests_at(depth) {
+    alone = @window_with([core], depth)
+    if alone.low.cause == :collapse { window = window.above(alone.low) }
+    if alone.high.cause is :shear | :fracture { window = window.below(alone.high) }
+  }
+
+  window
+}
+
+fn Trial.window_with(self, tests: [CoreTest], depth: Int) -> Window {
+  Site { ..@site, tests }.window_at(depth, Layer { band: underground, tests }, @settings)
 }
 
 // Returns how far the centimetre at this depth is past failing, opening its joints or letting water

@@ -21,3 +21,20 @@ report() {
 echo 0,3000,30,3,35,0.25 | report > expected
 awk 'BEGIN { for (i = 30; i < 60; i++) print "0,3000," i ",3,35,0.25" }' | report > found
 diff expected found
+
+# Nor does their order.
+awk 'BEGIN { for (i = 59; i >= 30; i--) print "0,3000," i ",3,35,0.25" }' | report > found
+diff expected found
+
+# Each of ten layers has 30 tests, and none is weaker than another in every way. The rock is sound,
+# or so weak that no density suits most of it, or so weak that no pressure holds it.
+for row in "30 25 safe" "5 15 unsafe" "0 0 unsafe"; do
+  set -- $row
+  awk -v strength=$1 -v friction=$2 'BEGIN {
+    for (top = 0; top < 3000; top += 300)
+      for (i = 0; i < 30; i++)
+        print top "," top + 300 "," strength * (2 - i / 30) + (30 - i) / 100 "," i * 11 % 30 / 10 + 2 \
+          "," friction * (1 + i / 60) "," i * 7 % 30 / 200 + 0.18
+  }' | report > found
+  grep -q "^Verdict: $3" found
+done
