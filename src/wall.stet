@@ -151,3 +151,102 @@ fn Wall.climb(self, start: F64, start_value: F64, f: fn(Point) -> F64) -> F64 {
 
   best
 }
+
+// The stresses all round the wall, in a form that can clear a test without a search. They go by a
+// point (u, v) of a circle, which turns twice as fast as the wall and has the least hoop stress at
+// u = 1.
+pub type Envelope {
+  water: F64,
+  hoop: F64,  // This and `axial` are means.
+  axial: F64,
+  swing: F64,  // The hoop stress falls by swing * u.
+  shear_squared: Wave,
+}
+
+// The quantity `mean + along * u + across * v`.
+data Wave { mean: F64, along: F64, across: F64 = 0.0 }
+
+pub fn Envelope.new(stress: HoleStress, water: F64) -> Envelope {
+  HoleStress { xx, yy, zz, xy, xz, yz } = stress
+  swing = (2.0 * (xx - yy)).hypot(4.0 * xy)
+  (cos, sin) = if swing > 0.0 { (2.0 * (xx - yy) / swing, 4.0 * xy / swing) } else { (1.0, 0.0) }
+  (shear_cos, shear_sin) = (2.0 * (yz * yz - xz * xz), -4.0 * yz * xz)
+  Envelope {
+    water,
+    hoop: xx + yy - 2.0 * water,
+    axial: zz - water,
+    swing,
+    shear_squared: Wave {
+      mean: 2.0 * (yz * yz + xz * xz),
+      along: shear_cos * cos + shear_sin * sin,
+      across: shear_sin * cos - shear_cos * sin,
+    },
+  }
+}
+
+// Returns true only if `failure_pressures` would give no collapse above `low`, and no fracture or
+// shear below `high`. They may be infinite or out of order. In a close call it returns false.
+pub fn Envelope.clears(self, strength: Strength, low: F64, high: F64) -> Bool {
+  if low == F64.infinity() and high == -F64.infinity() { return true }
+  rule = ShearRule.new(strength)
+  axial_swing = strength.poisson * @swing
+
+  // These overbalances leave room for the search's own rounding errors.
+  (support, push) = (low - @water - 1e-8, high - @water + 1e-8)
+
+  // Both stresses within the wall have to be below the ceiling, and above the floor.
+  ceiling = rule.strength + rule.slope * support
+  floor = max((push - rule.strength) / rule.slope, -strength.tensile)
+  is_supported = @outweighs_shear(
+    Wave { mean: ceiling - @hoop + support, along: @swing },
+    Wave { mean: ceiling - @axial, along: axial_swing },
+  )
+  is_unbroken = high == -F64.infinity()
+    or @outweighs_shear(
+      Wave { mean: @hoop - push - floor, along: -@swing },
+      Wave { mean: @axial - floor, along: -axial_swing },
+    )
+
+  // If the two are out of order, any overbalance between them will do.
+  is_supported
+    and is_unbroken
+    and if support <= push {
+      @confines_itself(rule, axial_swing, support) and @confines_itself(rule, axial_swing, push)
+    } else {
+      @confines_itself(rule, axial_swing, (@hoop - @axial).clamp(push, support))
+    }
+}
+
+// Returns true only if the two stresses within the wall confine each other at this overbalance.
+fn Envelope.confines_itself(self, rule: ShearRule, axial_swing: F64, overbalance: F64) -> Bool {
+  ShearRule { strength, slope } = rule
+  hoop = @hoop - overbalance
+  @outweighs_shear(
+    Wave { mean: strength + slope * @axial - hoop, along: @swing - slope * axial_swing },
+    Wave { mean: strength + slope * hoop - @axial, along: axial_swing - slope * @swing },
+    weight: (slope + 1.0) * (slope + 1.0),
+  )
+}
+
+// Each way of failing leaves the wall standing while two reserves are positive, and their product
+// is above some multiple of the shear's square. This returns true only if that's so all round, by
+// more than any rounding error. Neither reserve depends on v.
+fn Envelope.outweighs_shear(self, a: Wave, b: Wave, weight: F64 = 1.0) -> Bool {
+  if min(a.mean - a.along.abs(), b.mean - b.along.abs()) <= 1e-9 { return false }
+  surplus = Wave {
+    mean: a.mean * b.mean - weight * @shear_squared.mean,
+    along: a.mean * b.along + b.mean * a.along - weight * @shear_squared.along,
+    across: -weight * @shear_squared.across,
+  }
+
+  surplus.lower_bound(a.along * b.along) > 1e-9 * (a.mean + b.mean) + 1e-12 * a.mean * b.mean
+}
+
+// Returns a value that `self + square * u^2` is never below. Adding `lift * (u^2 + v^2 - 1)`
+// changes nothing on the circle, and makes a bowl whose lowest point is known. Any lift that's
+// large enough gives a bound, and this one gives nearly the best.
+fn Wave.lower_bound(self, square: F64) -> F64 {
+  least_lift = max(@along.abs() / 2.0 - square, 0.0)
+  lift = (least_lift * least_lift + @across * @across / 4.0).sqrt() + 1e-12
+  @mean - lift - (@along * @along / (square + lift) + @across * @across / lift) / 4.0
+}
