@@ -3,7 +3,7 @@ import ./cores { Layer, is_tested }
 import ./profile
 import ./site { Settings, Site, Unjudged }
 import ./units { Band, Depth, underground }
-import ./window { Window }
+import ./window { Window, unlimited }
 
 // The hole from the measured depth `top` down to `bottom`, which stays in one layer.
 pub data Interval {
@@ -72,7 +72,7 @@ spec fn is_stretch(site: Site, first: Depth, last: Depth) -> Bool {
 // The window lies within the range at this depth.
 spec fn is_allowed(site: Site, settings: Settings, window: Window, depth: Depth) -> Bool {
   every density in window.low.density..=window.high.density {
-    site.allows(depth, settings, density)
+    site.passes(depth, settings, density)
   }
 }
 
@@ -130,66 +130,113 @@ pub fn assess(site: Site, settings: Settings, step: Step) -> List<Interval> {
   var intervals = List<Interval>(), top: Depth = 0
   var unlined = Window.of_fluids(settings.heaviest)
   while top < site.hole.planned_depth {
-    stretch = assess_stretch(site, layers, top, settings)
-    if unlined.can_join(stretch.window) {
-      unlined = unlined.overlap(stretch.window)
-      add(edit intervals, stretch, step)
+    part = next_part(site, layers, top, unlined, settings)
+    if unlined.can_join(part.window) {
+      unlined = unlined.overlap(part.window)
+      add(edit intervals, part, step)
     } else {
-      unlined = stretch.window
-      intervals.push(stretch)
+      unlined = part.window
+      intervals.push(part)
     }
 
-    top = stretch.bottom
+    top = part.bottom
   }
 
   intervals
 }
 
-fn add(edit intervals: List<Interval>, stretch: Interval, step: Step) {
-  if edit intervals.last() is some(last) and can_extend(last, stretch, step) {
-    last.bottom = stretch.bottom
-    last.window = last.window.overlap(stretch.window)
+fn add(edit intervals: List<Interval>, part: Interval, step: Step) {
+  if edit intervals.last() is some(last) and can_extend(last, part, step) {
+    last.bottom = part.bottom
+    last.window = last.window.overlap(part.window)
   } else {
-    intervals.push(stretch)
+    intervals.push(part)
   }
 }
 
-fn can_extend(last: Interval, stretch: Interval, step: Step) -> Bool {
-  stretch.top % (step * 100) != 0
-    and stretch.layer == last.layer
-    and stretch.bed == last.bed
-    and stretch.is_tested == last.is_tested
+fn can_extend(last: Interval, part: Interval, step: Step) -> Bool {
+  part.top % (step * 100) != 0
+    and part.layer == last.layer
+    and part.bed == last.bed
+    and part.is_tested == last.is_tested
 }
 
+// All that `assess` claims of each interval.
+spec fn is_sound(site: Site, settings: Settings, interval: Interval) -> Bool {
+  is_marked_truly(site, interval)
+    and is_in_its_bed(site, interval)
+    and guesses_nothing(site, interval)
+    and is_judged_throughout(site, settings, interval)
+    and is_widest(site, settings, interval)
+}
+
+// Returns the rest of this metre of the layer, or just one stretch if the range runs out in it.
+fn next_part(
+  site: Site,
+  layers: [Layer],
+  top: Depth,
+  unlined: Window,
+  settings: Settings,
+) -> Interval {
+  proved require cores.divides(layers, underground, site.tests)
+  proved require top < site.hole.planned_depth
+  claim if succeeds { top == result.top < result.bottom <= site.hole.planned_depth }
+  claim if succeeds { is_sound(site, settings, result) }
+  claim if fails Unjudged(unjudged) { site.has_problem(unjudged) }
+
+  limit = min(top + 100 - top % 100, site.hole.planned_depth)
+  if not unlined.is_empty() {
+    whole = assess_part(site, layers, top, limit, settings) catch e {
+      // The shallowest problem is the one to name.
+      for depth in top..e.depth { _ = window_at(site, layers, depth, settings) }
+      fail e
+    }
+
+    if unlined.can_join(whole.window) { return whole }
+  }
+
+  band = cores.layer_at(layers, site.hole.level_at(top)).band
+    .overlap(site.bed_band_at(site.hole.level_at(top)))
+  assess_part(site, layers, top, stretch_bottom(site, top, limit, band), settings)
+}
+
+fn window_at(site: Site, layers: [Layer], depth: Depth, settings: Settings) -> Window {
+  site.window_at(depth, cores.layer_at(layers, site.hole.level_at(depth)), settings)
+}
+
+// Judges the stretches from `top` down to `limit`, or to the edge of a layer or a bed if that comes
+// first. The deepest is judged first, so that the others only need a search where they're worse.
+//
 // A stretch is short enough to be judged by its first and last centimetres. If nothing turns,
 // that's exact: the stresses and the fluid's pressure all change linearly along it, and the
 // stresses that rock withstands are a convex set. So a stretch ends at each reading and station,
 // turns little, and never goes deeper or shallower than its ends.
-fn assess_stretch(site: Site, layers: [Layer], top: Depth, settings: Settings) -> Interval {
+fn assess_part(
+  site: Site,
+  layers: [Layer],
+  top: Depth,
+  limit: Depth,
+  settings: Settings,
+) -> Interval {
   proved require cores.divides(layers, underground, site.tests)
-  proved require top < site.hole.planned_depth
-  claim if succeeds { top == result.top < result.bottom <= site.hole.planned_depth }
-  claim if succeeds { is_marked_truly(site, result) }
-  claim if succeeds { is_in_its_bed(site, result) }
-  claim if succeeds { guesses_nothing(site, result) }
-  claim if succeeds { is_stretch(site, top, result.bottom - 1) }
-  claim if succeeds {
-    every density: Int {
-      result.window.has(density)
-        == (site.allows(top, settings, density)
-          and site.allows(result.bottom - 1, settings, density))
-    }
-  }
-
-  claim if succeeds { is_judged_throughout(site, settings, result) }
-  claim if succeeds { is_widest(site, settings, result) }
+  proved require top < limit <= site.hole.planned_depth
+  claim if succeeds { top == result.top < result.bottom <= limit }
+  claim if succeeds { is_sound(site, settings, result) }
   claim if fails Unjudged(unjudged) { site.has_problem(unjudged) }
 
   level = site.hole.level_at(top)
   layer = cores.layer_at(layers, level)
-  first = site.window_at(top, layer, settings)
-  bottom = stretch_bottom(site, top, layer.band.overlap(site.bed_band_at(level)))
-  window = first.overlap(site.window_at(bottom - 1, layer, settings))
+  band = layer.band.overlap(site.bed_band_at(level))
+  end = stretch_bottom(site, top, limit, band)
+  var bottom = end, window = unlimited
+  if end < limit and band.has(site.hole.level_at(end)) {
+    rest = assess_part(site, layers, end, limit, settings)
+    bottom = rest.bottom
+    window = rest.window
+  }
+
+  window = site.window_at(end - 1, layer, settings, window)
+  if top < end - 1 { window = site.window_at(top, layer, settings, window) }
   Interval {
     top,
     bottom,
@@ -200,9 +247,9 @@ fn assess_stretch(site: Site, layers: [Layer], top: Depth, settings: Settings) -
   }
 }
 
-fn stretch_bottom(site: Site, top: Depth, layer: Band) -> Depth {
-  proved require top < site.hole.planned_depth
-  claim top < result <= site.hole.planned_depth
+fn stretch_bottom(site: Site, top: Depth, limit: Depth, layer: Band) -> Depth {
+  proved require top < limit <= site.hole.planned_depth
+  claim top < result <= limit
   claim result <= site.hole.leg_at(top).bottom and result - top <= 100
   claim site.hole.is_descending_at(top) == site.hole.is_descending_at(result - 1)
   claim every depth in top..result {
@@ -213,9 +260,9 @@ fn stretch_bottom(site: Site, top: Depth, layer: Band) -> Depth {
 
   level = site.hole.level_at(top)
   band = layer.overlap(site.stresses.band_at(level)).overlap(site.water.band_at(level))
-  limit = min(top + longest_stretch(site, top, level), site.hole.planned_depth)
+  farthest = min(top + longest_stretch(site, top, level), limit)
   var bottom = top + 1
-  while bottom < limit and band.has(site.hole.level_at(bottom)) { bottom += 1 }
+  while bottom < farthest and band.has(site.hole.level_at(bottom)) { bottom += 1 }
 
   is_descending = site.hole.is_descending_at(top)
   while site.hole.is_descending_at(bottom - 1) != is_descending { bottom -= 1 }

@@ -100,20 +100,20 @@ test "untested rock below the last readings gets no limit from them" {
 
 test "a stretch is short where the hole or the stresses turn, and a metre where nothing does" {
   straight = upright_site(1000, [])
-  expect stretch_bottom(straight, 100, units.underground) == 200
+  expect stretch_bottom(straight, 100, 1000, units.underground) == 200
 
   // At 9 degrees a metre, either turns by 0.002 radians in 1.27 cm, and at 1 degree in 11.46 cm.
   (degrees, length) = each((9.0, 1), (1.0, 11))
   top = Station { depth: 0, inclination: 0.0, azimuth: 0.0 }
   hole = Hole([top, Station { ..top, depth: 1000, inclination: 10.0 * degrees }])
-  expect stretch_bottom(Site { ..straight, hole }, 100, units.underground) == 100 + length
+  expect stretch_bottom(Site { ..straight, hole }, 100, 1000, units.underground) == 100 + length
 
   ground = GroundStress { vertical: 3.0, max_horizontal: 2.0, min_horizontal: 1.0, azimuth: 90.0 }
   stresses = Profile.new([
     Reading { depth: 0, value: ground },
     Reading { depth: 900, value: GroundStress { ..ground, azimuth: 90.0 - 9.0 * degrees } },
   ])
-  expect stretch_bottom(Site { ..straight, stresses }, 100, units.underground) == 100 + length
+  expect stretch_bottom(Site { ..straight, stresses }, 100, 1000, units.underground) == 100 + length
 }
 
 test "intervals end at each bed's edge, though the tests and the name are the same on both sides" {
@@ -133,7 +133,7 @@ test "intervals end at each bed's edge, though the tests and the name are the sa
 fn plain_window(trial: Trial, interval: Interval) -> Window {
   var window = Window.of_fluids(trial.settings.heaviest), top = interval.top
   while top < interval.bottom {
-    bottom = min(stretch_bottom(trial.site, top, interval.layer), interval.bottom)
+    bottom = stretch_bottom(trial.site, top, interval.bottom, interval.layer)
     window = window.overlap(trial.plain_window_at(top)).overlap(trial.plain_window_at(bottom - 1))
     top = bottom
   }

@@ -3,10 +3,10 @@ import ./carry { Correlation }
 import ./cores { CoreTest, Layer, is_tested }
 import ./hole { Hole }
 import ./profile { Profile }
-import ./stress { GroundStress }
+import ./stress { GroundStress, HoleStress }
 import ./units { Band, Depth, underground }
-import ./wall
-import ./window { Cause, Failure, Limit, Window }
+import ./wall { Envelope, Pressures }
+import ./window { Cause, Failure, Limit, Window, unlimited }
 
 pub data Site {
   hole: Hole,
@@ -81,19 +81,31 @@ spec fn Site.can_limit(self, level: Int, cause: Cause) -> Bool {
 pub spec fn Site.allows(self, depth: Depth, settings: Settings, density: Int) -> Bool {
   opaque
   level = @hole.level_at(depth)
+  @suits_ground(depth, settings, density) and every core in @tests {
+    if core.top <= level < core.bottom { @wall_stands(depth, core, settings.margin, density) }
+  }
+}
+
+// The same, except that the wall's envelope may have cleared a test, in place of a search.
+pub spec fn Site.passes(self, depth: Depth, settings: Settings, density: Int) -> Bool {
+  opaque
+  level = @hole.level_at(depth)
+  @suits_ground(depth, settings, density) and every core in @tests {
+    if core.top <= level < core.bottom { @wall_passes(depth, core, settings.margin, density) }
+  }
+}
+
+// These limits don't depend on the rock's strength.
+spec fn Site.suits_ground(self, depth: Depth, settings: Settings, density: Int) -> Bool {
+  opaque
   height = @hole.vertical_at(depth)
-  lightest = density - settings.margin
-  heaviest = density + settings.margin
   if not (0 <= density <= settings.heaviest) { return false }
-  if @water.span_at(level) is some(span)
-      and not reaches(lightest, height, profile.pressure_at(span, height)) {
+  if @water.span_at(@hole.level_at(depth)) is some(span)
+      and not reaches(density - settings.margin, height, profile.pressure_at(span, height)) {
     return false
   }
 
-  if settings.is_jointed and @opens_joints(depth, heaviest) { return false }
-  every core in @tests {
-    if core.top <= level < core.bottom { @wall_stands(depth, core, lightest, heaviest) }
-  }
+  not (settings.is_jointed and @opens_joints(depth, density + settings.margin))
 }
 
 // The stresses were given at this measured depth, and this density is above the least of them.
@@ -105,15 +117,49 @@ pub spec fn Site.opens_joints(self, depth: Int, density: Int) -> Bool {
   not stays_under(density, height, min(ground.vertical, ground.min_horizontal))
 }
 
-spec fn Site.wall_stands(self, depth: Depth, core: CoreTest, lightest: Int, heaviest: Int) -> Bool {
+// The stresses round the hole and the water's pressure, if both were given at this measured depth.
+spec fn Site.load_at(self, depth: Depth) -> Load? {
   height = @hole.vertical_at(depth)
-  stresses = @stresses.span_at(@hole.level_at(depth)) else return false
-  water = @water.span_at(@hole.level_at(depth)) else return false
-  stress = profile.stress_at(stresses, height).onto_hole(@hole.direction_at(depth))
-  pressures = wall.failure_pressures(stress, profile.pressure_at(water, height), core.strength)
-  reaches(lightest, height, pressures.collapse)
-    and stays_under(heaviest, height, pressures.shear)
-    and stays_under(heaviest, height, pressures.fracture)
+  stresses = try @stresses.span_at(@hole.level_at(depth))
+  water = try @water.span_at(@hole.level_at(depth))
+  Load {
+    stress: profile.stress_at(stresses, height).onto_hole(@hole.direction_at(depth)),
+    water: profile.pressure_at(water, height),
+  }
+}
+
+spec fn Site.wall_stands(
+  self,
+  depth: Depth,
+  core: CoreTest,
+  margin: Density,
+  density: Int,
+) -> Bool {
+  opaque
+  load = @load_at(depth) else return false
+  pressures = wall.failure_pressures(load.stress, load.water, core.strength)
+  is_between(pressures, @hole.vertical_at(depth), margin, density)
+}
+
+spec fn Site.wall_passes(
+  self,
+  depth: Depth,
+  core: CoreTest,
+  margin: Density,
+  density: Int,
+) -> Bool {
+  opaque
+  load = @load_at(depth) else return false
+  column = Column { depth, height: @hole.vertical_at(depth), margin }
+  @wall_stands(depth, core, margin, density) or any window: Window {
+    window.has(density) and column.is_cleared(window, Envelope(load.stress, load.water), core)
+  }
+}
+
+spec fn is_between(pressures: Pressures, height: F64, margin: Density, density: Int) -> Bool {
+  reaches(density - margin, height, pressures.collapse)
+    and stays_under(density + margin, height, pressures.shear)
+    and stays_under(density + margin, height, pressures.fracture)
 }
 
 // Rounding up makes no difference to a whole density, but the prover can't see that.
@@ -127,16 +173,90 @@ spec fn stays_under(density: Int, height: F64, pressure: F64) -> Bool {
 
 // Returns the densities that nothing known rules out, for the centimetre at a measured depth, which
 // is in `layer`. If the layer has no test, that doesn't make them safe.
-pub fn Site.window_at(self, depth: Depth, layer: Layer, settings: Settings) -> Window {
+//
+// It only returns those that are also in `deeper`, whose limits are kept in a tie. So the wall
+// needn't be searched for a test that can't narrow it.
+pub fn Site.window_at(
+  self,
+  depth: Depth,
+  layer: Layer,
+  settings: Settings,
+  deeper: Window = unlimited,
+) -> Window {
   proved require depth < @hole.planned_depth
   proved require layer.has_tests_of(@tests, @hole.level_at(depth))
   claim if succeeds {
-    every density: Int { result.has(density) == @allows(depth, settings, density) }
+    every density: Int {
+      if result.has(density) {
+        deeper.has(density) and @passes(depth, settings, density)
+      } else {
+        not (deeper.has(density) and @allows(depth, settings, density))
+      }
+    }
   }
 
   claim if succeeds { @has_readings_for(@hole.level_at(depth)) }
   claim if succeeds {
-    @is_source_of(result.low, depth, depth + 1) and @is_source_of(result.high, depth, depth + 1)
+    (identical(result.low, deeper.low) or @is_source_of(result.low, depth, depth + 1))
+      and (identical(result.high, deeper.high) or @is_source_of(result.high, depth, depth + 1))
+  }
+
+  claim if fails Unjudged(unjudged) { @has_problem(unjudged) }
+
+  conditions = @conditions_at(depth, layer, settings)
+  load = conditions.load else return conditions.window.overlap(deeper)
+  envelope = Envelope(load.stress, load.water)
+  var window = deeper
+  for at, core in reverse layer.tests {
+    invariant every density in 0..=13_500 {
+      if window.has(density) {
+        deeper.has(density) and every done in layer.tests[at..] {
+          @wall_passes(depth, done, settings.margin, density)
+        }
+      } else {
+        not (deeper.has(density) and every done in layer.tests[at..] {
+          @wall_stands(depth, done, settings.margin, density)
+        })
+      }
+    }
+
+    if conditions.column.is_cleared(window, envelope, core) { continue }
+    pressures = wall.failure_pressures(load.stress, load.water, core.strength)
+    window = conditions.column.between(pressures).overlap(window)
+  }
+
+  conditions.window.overlap(window)
+}
+
+// What acts on the wall.
+data Load { stress: HoleStress, water: F64 }
+
+// One centimetre, before its tests are looked at. `load` is none if it has no test.
+data Conditions { column: Column, window: Window, load: Load? }
+
+fn Site.conditions_at(self, depth: Depth, layer: Layer, settings: Settings) -> Conditions {
+  proved require depth < @hole.planned_depth
+  proved require layer.has_tests_of(@tests, @hole.level_at(depth))
+  claim if succeeds {
+    every density: Int {
+      result.window.has(density) == @suits_ground(depth, settings, density)
+    }
+  }
+
+  claim if succeeds {
+    identical(result.column, Column {
+      depth,
+      height: @hole.vertical_at(depth),
+      margin: settings.margin,
+    })
+      and (result.load is none) == layer.tests.is_empty()
+      and (result.load is none or identical(result.load, @load_at(depth)))
+  }
+
+  claim if succeeds { @has_readings_for(@hole.level_at(depth)) }
+  claim if succeeds {
+    @is_source_of(result.window.low, depth, depth + 1)
+      and @is_source_of(result.window.high, depth, depth + 1)
   }
 
   claim if fails Unjudged(unjudged) { @has_problem(unjudged) }
@@ -153,26 +273,11 @@ pub fn Site.window_at(self, depth: Depth, layer: Layer, settings: Settings) -> W
     window = window.below(column.at_most(stress.least(), :joints))
   }
 
-  if layer.tests.is_empty() { return window }
+  if layer.tests.is_empty() { return Conditions { column, window, load: none } }
   ground_stress = ground else fail Unjudged { depth, level, problem: :no_stresses }
   water_pressure = water else fail Unjudged { depth, level, problem: :no_water }
-  hole_stress = ground_stress.onto_hole(@hole.direction_at(depth))
-  spec before_wall = window
-  for at, core in layer.tests {
-    invariant every density: Int {
-      window.has(density)
-        == (before_wall.has(density) and every done in layer.tests[..at] {
-          @wall_stands(depth, done, density - settings.margin, density + settings.margin)
-        })
-    }
-
-    pressures = wall.failure_pressures(hole_stress, water_pressure, core.strength)
-    window = window.above(column.at_least(pressures.collapse, :collapse))
-      .below(column.at_most(pressures.shear, :shear))
-      .below(column.at_most(pressures.fracture, :fracture))
-  }
-
-  window
+  stress = ground_stress.onto_hole(@hole.direction_at(depth))
+  Conditions { column, window, load: Load { stress, water: water_pressure } }
 }
 
 // Returns the most that joints would allow at a measured depth, if the stresses there were given.
@@ -206,6 +311,32 @@ fn Column.at_most(self, pressure: F64, cause: Cause) -> Limit {
 
   density = whole(density_for(pressure, @height).floor()) - @margin
   Limit { density, cause, failure: Failure { pressure, depth: @depth } }
+}
+
+fn Column.between(self, pressures: Pressures) -> Window {
+  claim every density in 0..=13_500 {
+    result.has(density) == is_between(pressures, @height, @margin, density)
+  }
+
+  Window {
+    low: @at_least(pressures.collapse, :collapse),
+    high: @at_most(pressures.shear, :shear),
+  }.below(@at_most(pressures.fracture, :fracture))
+}
+
+// Returns true only if this test has no limit that's tighter than the window's.
+fn Column.is_cleared(self, window: Window, envelope: Envelope, core: CoreTest) -> Bool {
+  envelope.clears(
+    core.strength,
+    @pressure_at(window.low, -@margin),
+    @pressure_at(window.high, @margin),
+  )
+}
+
+// Returns the pressure of a fluid that's `extra` heavier than the limit.
+fn Column.pressure_at(self, limit: Limit, extra: Int) -> F64 {
+  if limit.failure is some(failure) and limit.is_unavoidable() { return failure.pressure }
+  (F64(limit.density) + F64(extra)) * gravity * @height / 1e8
 }
 
 const gravity = 9.80665

@@ -27,6 +27,12 @@ pub fn Window.of_fluids(heaviest: Int) -> Window {
   }
 }
 
+// This is wider than any range of fluids, so neither of its limits outlasts an overlap with one.
+pub const unlimited = Window {
+  low: Limit { density: -1, cause: :empty_hole },
+  high: Limit { density: 13_501, cause: :heaviest },
+}
+
 pub fn Window.has(self, density: Int) -> Bool { @low.density <= density <= @high.density }
 
 pub fn Window.is_empty(self) -> Bool { @low.density > @high.density }
