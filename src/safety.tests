@@ -3,7 +3,7 @@ import random
 import ./cores { layer_at, layers_in }
 import ./intervals { Interval, assess }
 import ./lining
-import ./trials { Trial, deep_trial, short_trial }
+import ./trials { Trial, deep_trial, jagged_trial, short_trial }
 import ./units { underground }
 import ./window { Cause, Window }
 
@@ -111,13 +111,59 @@ test "a section goes on until its range runs out, and one with no range until th
       if section.window.is_empty() {
         unsafe_count += 1
         any_fluid = Window.of_fluids(trial.settings.heaviest)
-        expect narrowed(trial, any_fluid, bottom - 100, bottom).is_empty()
+        expect narrowed(trial, any_fluid, bottom - 1, bottom).is_empty()
+        expect narrowed(trial, any_fluid, section.top(), section.top() + 1).is_empty()
       } else if bottom < trial.site.hole.planned_depth {
         lining_count += 1
-        expect narrowed(trial, section.window, bottom, bottom + 100).is_empty()
+        expect narrowed(trial, section.window, bottom, bottom + 1).is_empty()
       }
     }
   }
 
   expect lining_count > 30 and unsafe_count > 20
+}
+
+// Returns each section's top and its range, if it has one, from a search at every centimetre.
+fn sections_by_centimetre(trial: Trial) -> List<(Int, (Int, Int)?)> {
+  var sections = List<(Int, (Int, Int)?)>()
+  for depth in 0..trial.site.hole.planned_depth {
+    range = range_of(trial.plain_window_at(depth))
+    if edit sections.last() is some(last) {
+      if last.1 is none and range is none { continue }
+      if last.1 is some(above)
+          and range is some(here)
+          and max(above.0, here.0) <= min(above.1, here.1) {
+        last.1 = (max(above.0, here.0), min(above.1, here.1))
+        continue
+      }
+    }
+
+    sections.push((depth, range))
+  }
+
+  sections
+}
+
+fn range_of(window: Window) -> (Int, Int)? {
+  if window.low.density > window.high.density {
+    none
+  } else {
+    (window.low.density, window.high.density)
+  }
+}
+
+test "the sections are those that judging every centimetre gives" {
+  set_time_limit(120s)
+  var rng = random.new(14), counts = [0, 0]
+  for i in 0..150 {
+    trial = if i % 15 == 0 { short_trial(edit rng) } else { jagged_trial(edit rng) }
+    sections = lining.plan(assess(trial.site, trial.settings, trial.step))
+    expect sections.map(section => (Int(section.top()), range_of(section.window)))
+      == sections_by_centimetre(trial)
+    for section in sections {
+      counts[if section.window.is_empty() { 0 } else { 1 }] += 1
+    }
+  }
+
+  expect counts.all(count => count > 200)
 }

@@ -70,6 +70,38 @@ pub fn crowded_trial(edit rng: random.Rng) -> Trial {
   trial
 }
 
+// A hole of 6 m, straight or curved, whose stresses and water rise and fall sharply within a metre.
+pub fn jagged_trial(edit rng: random.Rng) -> Trial {
+  top = Station { depth: 0, inclination: 60.0 * rng.float(), azimuth: 0.0 }
+  turn = if rng.chance(0.5) { 0.0 } else { 3.0 * rng.float() }
+  stations: List<Station> = [top, Station { ..top, depth: 600, inclination: top.inclination + turn }]
+
+  var stresses = List<Reading<GroundStress>>(), water = List<Reading<F64>>(), depth = 0
+  azimuth = 360.0 * rng.float()
+  for _ in 0..16 {
+    stress = random_stress(edit rng, depth)
+    stresses.push(Reading { depth, value: GroundStress { ..stress, azimuth } })
+    water.push(Reading { depth, value: stress.vertical * (0.2 + 0.7 * rng.float()) })
+    depth += rng.between(40, 120)
+  }
+
+  tests = List.filled_by(3, i => CoreTest {
+    top: 100 * i + rng.below(100),
+    bottom: 300 + rng.below(400),
+    strength: random_strength(edit rng, 0.25, 0.01),
+  })
+
+  site = Site {
+    hole: Hole(stations),
+    tests,
+    stresses: Profile.new(stresses),
+    water: Profile.new(water),
+  }
+
+  settings = Settings { margin: rng.below(200), heaviest: rng.between(1400, 2800), is_jointed: rng.chance(0.3) }
+  Trial { site, stations, settings, step: rng.between(1, 6) }
+}
+
 // A hole of 0.6 to 2 km that may level out and rise, through rock whose stresses and water have
 // steps and thin ramps, with any margin and perhaps joints.
 pub fn deep_trial(edit rng: random.Rng) -> Trial {
