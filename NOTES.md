@@ -23,6 +23,8 @@
 10. No row of a table is silently lost inside another row's cell.
 11. A recommended density above what the least ground stress allows in its section's untested rock
     always carries a warning.
+12. No rock is called unsafe, and no lining is asked for, that judging the hole centimetre by
+    centimetre would avoid.
 
 ## Other rules
 
@@ -39,11 +41,11 @@
 - Each centimetre of hole belongs to the rock at its middle, so a layer's edge is placed to the
   nearest centimetre, and no layer or gap of a centimetre is too thin to be reported.
 - An interval ends at each edge of a test, at each new top and bottom in `--layers`, at each multiple
-  of `--step`, and where its section's range runs out. That last place is found to within a metre, and
-  errs on the cautious side.
+  of `--step`, and where its section's range runs out. That last place is found to the centimetre.
 - Ranges are rounded inward to whole kg/m3, and include both ends. A limit within a millionth of a
   kg/m3 of a whole density counts as that density, at either end.
-- Each section goes as deep as it can, whatever `--step` is.
+- Each section goes as deep as it can, to the centimetre, whatever `--step` is. So a single
+  centimetre that some density suits is a section, even between two that are unsafe.
 - The recommended density is the one in the section's range that's nearest to water's 1000 kg/m3,
   rounded up to a multiple of `--mix`. If that multiple is above the range, which `--heaviest` also
   limits, the density isn't rounded, and the section's line says so.

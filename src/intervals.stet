@@ -99,6 +99,16 @@ pub spec fn is_widest(site: Site, settings: Settings, interval: Interval) -> Boo
   }
 }
 
+spec fn has_no_range(site: Site, settings: Settings, depth: Depth) -> Bool {
+  every density: Int { site.rules_out(depth, settings, density) }
+}
+
+// An interval only has no range if each of its centimetres has none.
+pub spec fn writes_off_no_more(site: Site, settings: Settings, interval: Interval) -> Bool {
+  not interval.window.is_empty()
+    or every depth in interval.top..interval.bottom { has_no_range(site, settings, depth) }
+}
+
 // Intervals end at each edge of a layer or a bed, at each multiple of `step`, and where the range
 // of the unlined hole runs out. Linings go between intervals, so that last rule keeps `step` from
 // moving them.
@@ -122,6 +132,10 @@ pub fn assess(site: Site, settings: Settings, step: Step) -> List<Interval> {
 
   claim if succeeds {
     every interval in result { is_widest(site, settings, interval) }
+  }
+
+  claim if succeeds {
+    every interval in result { writes_off_no_more(site, settings, interval) }
   }
 
   claim if fails Unjudged(unjudged) { site.has_problem(unjudged) }
@@ -170,7 +184,8 @@ spec fn is_sound(site: Site, settings: Settings, interval: Interval) -> Bool {
     and is_widest(site, settings, interval)
 }
 
-// Returns the rest of this metre of the layer, or just one stretch if the range runs out in it.
+// Returns the rest of this metre of the layer, or as much of it as belongs in one section.
+// `unlined` is the range of the section above.
 fn next_part(
   site: Site,
   layers: [Layer],
@@ -182,26 +197,72 @@ fn next_part(
   proved require top < site.hole.planned_depth
   claim if succeeds { top == result.top < result.bottom <= site.hole.planned_depth }
   claim if succeeds { is_sound(site, settings, result) }
-  claim if fails Unjudged(unjudged) { site.has_problem(unjudged) }
+  claim if succeeds { writes_off_no_more(site, settings, result) }
 
-  limit = min(top + 100 - top % 100, site.hole.planned_depth)
-  if not unlined.is_empty() {
-    whole = assess_part(site, layers, top, limit, settings) catch e {
-      // The shallowest problem is the one to name.
-      for depth in top..e.depth { _ = window_at(site, layers, depth, settings) }
-      fail e
+  // A section only ends where none of its densities suits the very next centimetre.
+  claim if succeeds and not unlined.can_join(result.window) {
+    every density: Int {
+      if unlined.has(density) { site.rules_out(top, settings, density) }
     }
-
-    if unlined.can_join(whole.window) { return whole }
   }
 
-  band = cores.layer_at(layers, site.hole.level_at(top)).band
-    .overlap(site.bed_band_at(site.hole.level_at(top)))
-  assess_part(site, layers, top, stretch_bottom(site, top, limit, band), settings)
+  claim if fails Unjudged(unjudged) { site.has_problem(unjudged) }
+
+  next_metre = min(top + 100 - top % 100, site.hole.planned_depth)
+  whole = assess_part(site, layers, top, next_metre, settings) catch e {
+    // The shallowest problem is the one to name.
+    for depth in top..e.depth { _ = assess_part(site, layers, depth, depth + 1, settings) }
+    fail e
+  }
+
+  if unlined.meets(whole.window) { return whole }
+  if whole.window.is_empty() {
+    bottom = unsafe_bottom(site, layers, whole, settings)
+    if bottom == whole.bottom { return whole }
+    if bottom > top { return assess_part(site, layers, top, bottom, settings) }
+  }
+
+  // The first centimetre stays in the section above if it can. Then this finds, by halving, how
+  // many more can go with it.
+  var part = assess_part(site, layers, top, top + 1, settings)
+  room = if unlined.meets(part.window) { unlined } else { unlimited }
+  if room.meets(whole.window) { return whole }
+  var fits = top + 1, too_deep = whole.bottom
+  while too_deep - fits > 1 {
+    middle = (fits + too_deep) / 2
+    longer = assess_part(site, layers, top, middle, settings)
+    if room.meets(longer.window) {
+      part = longer
+      fits = middle
+    } else {
+      too_deep = middle
+    }
+  }
+
+  part
 }
 
-fn window_at(site: Site, layers: [Layer], depth: Depth, settings: Settings) -> Window {
-  site.window_at(depth, cores.layer_at(layers, site.hole.level_at(depth)), settings)
+// Returns the first centimetre of the part that some density suits, or else its bottom. One may lie
+// between two that are unsafe, so each has to be looked at.
+fn unsafe_bottom(site: Site, layers: [Layer], part: Interval, settings: Settings) -> Depth {
+  proved require cores.divides(layers, underground, site.tests)
+  proved require part.top < part.bottom <= site.hole.planned_depth
+  claim if succeeds { part.top <= result <= part.bottom }
+  claim if succeeds {
+    every depth in part.top..result { has_no_range(site, settings, depth) }
+  }
+
+  claim if fails Unjudged(unjudged) { site.has_problem(unjudged) }
+
+  var nearby = part.window
+  for depth in part.top..part.bottom {
+    layer = cores.layer_at(layers, site.hole.level_at(depth))
+    if site.is_plainly_unsafe(depth, layer, settings, nearby) { continue }
+    nearby = site.window_at(depth, layer, settings)
+    if not nearby.is_empty() { return depth }
+  }
+
+  part.bottom
 }
 
 // Judges the stretches from `top` down to `limit`, or to the edge of a layer or a bed if that comes

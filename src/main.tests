@@ -109,7 +109,7 @@ test "a steady rise in water pressure takes no more linings than it must" with s
     write_file("p", path_names + "0,0,0\n2500,0,0\n")
     report = run_command("{tables} --jointed {each("--step 1", "")}").stdout
     expect report.lines().filter_map(line => (try line.strip_prefix("Steel lining to ")).cut(' ').0)
-      == ["2096.00", "2178.00", "2247.00", "2395.00"]
+      == ["2096.17", "2178.54", "2248.32", "2411.30"]
   })
 }
 

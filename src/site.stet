@@ -95,6 +95,15 @@ pub spec fn Site.passes(self, depth: Depth, settings: Settings, density: Int) ->
   }
 }
 
+// This density isn't allowed, or some one point of the wall is seen to fail under it.
+pub spec fn Site.rules_out(self, depth: Depth, settings: Settings, density: Int) -> Bool {
+  opaque
+  level = @hole.level_at(depth)
+  not @allows(depth, settings, density) or any core in @tests {
+    core.top <= level < core.bottom and @point_fails(depth, core, settings.margin, density)
+  }
+}
+
 // These limits don't depend on the rock's strength.
 spec fn Site.suits_ground(self, depth: Depth, settings: Settings, density: Int) -> Bool {
   opaque
@@ -153,6 +162,25 @@ spec fn Site.wall_passes(
   column = Column { depth, height: @hole.vertical_at(depth), margin }
   @wall_stands(depth, core, margin, density) or any window: Window {
     window.has(density) and column.is_cleared(window, Envelope(load.stress, load.water), core)
+  }
+}
+
+spec fn Site.point_fails(
+  self,
+  depth: Depth,
+  core: CoreTest,
+  margin: Density,
+  density: Int,
+) -> Bool {
+  opaque
+  load = @load_at(depth) else return false
+  any angle: F64 {
+    not is_between(
+      wall.point_pressures(load.stress, load.water, core.strength, angle),
+      @hole.vertical_at(depth),
+      margin,
+      density,
+    )
   }
 }
 
@@ -228,6 +256,42 @@ pub fn Site.window_at(
   conditions.window.overlap(window)
 }
 
+// Returns true only if no density suits the centimetre at a measured depth. It makes no search, and
+// just tries the wall at the angles where it fails in `nearby`.
+pub fn Site.is_plainly_unsafe(
+  self,
+  depth: Depth,
+  layer: Layer,
+  settings: Settings,
+  nearby: Window,
+) -> Bool {
+  proved require depth < @hole.planned_depth
+  proved require layer.has_tests_of(@tests, @hole.level_at(depth))
+  claim if succeeds and result {
+    every density: Int { @rules_out(depth, settings, density) }
+  }
+
+  claim if fails Unjudged(unjudged) { @has_problem(unjudged) }
+
+  conditions = @conditions_at(depth, layer, settings)
+  var window = conditions.window
+  load = conditions.load else return window.is_empty()
+  for core in layer.tests {
+    invariant every density: Int { window.has(density) or @rules_out(depth, settings, density) }
+
+    for limit in [nearby.low, nearby.high] {
+      invariant every density: Int { window.has(density) or @rules_out(depth, settings, density) }
+
+      if window.is_empty() { return true }
+      angle = limit.failure?.angle else continue
+      pressures = wall.point_pressures(load.stress, load.water, core.strength, angle)
+      window = window.overlap(conditions.column.between(pressures))
+    }
+  }
+
+  window.is_empty()
+}
+
 // What acts on the wall.
 data Load { stress: HoleStress, water: F64 }
 
@@ -295,22 +359,22 @@ pub fn Site.joints_limit(self, depth: Depth, margin: Density) -> Int? {
 data Column { depth: Depth, height: F64, margin: Density }
 
 // Both limits are rounded toward the safe side.
-fn Column.at_least(self, pressure: F64, cause: Cause) -> Limit {
+fn Column.at_least(self, pressure: F64, cause: Cause, angle: F64? = none) -> Limit {
   claim every density in -13_500..=13_500 {
     (density + @margin >= result.density) == reaches(density, @height, pressure)
   }
 
   density = whole(density_for(pressure, @height).ceil()) + @margin
-  Limit { density, cause, failure: Failure { pressure, depth: @depth } }
+  Limit { density, cause, failure: Failure { pressure, depth: @depth, angle } }
 }
 
-fn Column.at_most(self, pressure: F64, cause: Cause) -> Limit {
+fn Column.at_most(self, pressure: F64, cause: Cause, angle: F64? = none) -> Limit {
   claim every density in 0..=27_000 {
     (density - @margin <= result.density) == stays_under(density, @height, pressure)
   }
 
   density = whole(density_for(pressure, @height).floor()) - @margin
-  Limit { density, cause, failure: Failure { pressure, depth: @depth } }
+  Limit { density, cause, failure: Failure { pressure, depth: @depth, angle } }
 }
 
 fn Column.between(self, pressures: Pressures) -> Window {
@@ -319,9 +383,9 @@ fn Column.between(self, pressures: Pressures) -> Window {
   }
 
   Window {
-    low: @at_least(pressures.collapse, :collapse),
-    high: @at_most(pressures.shear, :shear),
-  }.below(@at_most(pressures.fracture, :fracture))
+    low: @at_least(pressures.collapse, :collapse, pressures.collapse_angle),
+    high: @at_most(pressures.shear, :shear, pressures.shear_angle),
+  }.below(@at_most(pressures.fracture, :fracture, pressures.fracture_angle))
 }
 
 // Returns true only if this test has no limit that's tighter than the window's.

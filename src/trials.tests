@@ -74,7 +74,10 @@ pub fn crowded_trial(edit rng: random.Rng) -> Trial {
 pub fn jagged_trial(edit rng: random.Rng) -> Trial {
   top = Station { depth: 0, inclination: 60.0 * rng.float(), azimuth: 0.0 }
   turn = if rng.chance(0.5) { 0.0 } else { 3.0 * rng.float() }
-  stations: List<Station> = [top, Station { ..top, depth: 600, inclination: top.inclination + turn }]
+  stations: List<Station> = [
+    top,
+    Station { ..top, depth: 600, inclination: top.inclination + turn },
+  ]
 
   var stresses = List<Reading<GroundStress>>(), water = List<Reading<F64>>(), depth = 0
   azimuth = 360.0 * rng.float()
@@ -98,7 +101,12 @@ pub fn jagged_trial(edit rng: random.Rng) -> Trial {
     water: Profile.new(water),
   }
 
-  settings = Settings { margin: rng.below(200), heaviest: rng.between(1400, 2800), is_jointed: rng.chance(0.3) }
+  settings = Settings {
+    margin: rng.below(200),
+    heaviest: rng.between(1400, 2800),
+    is_jointed: rng.chance(0.3),
+  }
+
   Trial { site, stations, settings, step: rng.between(1, 6) }
 }
 

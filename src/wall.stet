@@ -23,22 +23,52 @@ pub data Strength {
 pub data Pressures {
   collapse: F64,  // Below this the wall shears.
   fracture: F64,  // Above this it cracks in tension.
-  shear: F64,     // Above this the fluid itself shears it, which in weak rock precedes a crack.
+  shear: F64,  // Above this the fluid itself shears it, which in weak rock precedes a crack.
+  collapse_angle: F64,  // These say where round the hole each happens first.
+  fracture_angle: F64,
+  shear_angle: F64,
 }
 
 pub fn failure_pressures(stress: HoleStress, water: F64, strength: Strength) -> Pressures {
   wall = Wall { stress, water, poisson: strength.poisson }
   rule = ShearRule.new(strength)
-  collapse = max(
+  collapse = higher(
     wall.greatest(point => rule.least_support(point)),
     wall.greatest(point => rule.within_wall(point).0),
   )
-  shear = min(
+  shear = lower(
     wall.least(point => rule.greatest_push(point)),
     wall.least(point => rule.within_wall(point).1),
   )
   fracture = wall.least(point => cracking_overbalance(point, strength.tensile))
-  Pressures { collapse: water + collapse, fracture: water + fracture, shear: water + shear }
+  Pressures {
+    collapse: water + collapse.value,
+    fracture: water + fracture.value,
+    shear: water + shear.value,
+    collapse_angle: collapse.angle,
+    fracture_angle: fracture.angle,
+    shear_angle: shear.angle,
+  }
+}
+
+// The same for just the point of the wall at one angle, which takes no search.
+pub fn point_pressures(
+  stress: HoleStress,
+  water: F64,
+  strength: Strength,
+  angle: F64,
+) -> Pressures {
+  point = Wall { stress, water, poisson: strength.poisson }.point(angle.cos(), angle.sin())
+  rule = ShearRule.new(strength)
+  (least, greatest) = rule.within_wall(point)
+  Pressures {
+    collapse: water + max(rule.least_support(point), least),
+    fracture: water + cracking_overbalance(point, strength.tensile),
+    shear: water + min(rule.greatest_push(point), greatest),
+    collapse_angle: angle,
+    fracture_angle: angle,
+    shear_angle: angle,
+  }
 }
 
 // The stresses at one point of the wall when there's no overbalance. An overbalance p takes p from
@@ -114,38 +144,49 @@ const scan_step = pi / F64(scan_count)
 const scan_angles: List<(F64, F64)> =
   List.filled_by(scan_count, i => ((F64(i) * scan_step).cos(), (F64(i) * scan_step).sin()))
 
+// A value at some angle round the wall.
+data Peak { value: F64, angle: F64 }
+
+fn higher(a: Peak, b: Peak) -> Peak {
+  if b.value > a.value { b } else { a }
+}
+
+fn lower(a: Peak, b: Peak) -> Peak {
+  if b.value < a.value { b } else { a }
+}
+
 // Returns the greatest value of f round the wall. Each peak of the scan is climbed to its top,
 // since a value from beside a peak would err on the unsafe side.
-fn Wall.greatest(self, f: fn(Point) -> F64) -> F64 {
+fn Wall.greatest(self, f: fn(Point) -> F64) -> Peak {
   values = scan_angles.map(((cos, sin)) => f(@point(cos, sin)))
-  var greatest = -F64.infinity()
+  var greatest = Peak { value: -F64.infinity(), angle: 0.0 }
   for i, value in values {
-    greatest = max(greatest, value)
+    here = Peak { value, angle: F64(i) * scan_step }
+    greatest = higher(greatest, here)
     before = values[(i + scan_count - 1) % scan_count]
     after = values[(i + 1) % scan_count]
 
     // Where the stress is the same all round, rounding errors make peaks that aren't worth a climb.
     if value >= max(before, after) and value > min(before, after) + 1e-9 {
-      greatest = max(greatest, @climb(F64(i) * scan_step, value, f))
+      greatest = higher(greatest, @climb(here, f))
     }
   }
 
   greatest
 }
 
-fn Wall.least(self, f: fn(Point) -> F64) -> F64 { -@greatest(point => -f(point)) }
+fn Wall.least(self, f: fn(Point) -> F64) -> Peak {
+  peak = @greatest(point => -f(point))
+  Peak { ..peak, value: -peak.value }
+}
 
 // Returns the top of a peak of f that's within one scan step of `start`.
-fn Wall.climb(self, start: F64, start_value: F64, f: fn(Point) -> F64) -> F64 {
-  var best_angle = start, best = start_value, step = scan_step
+fn Wall.climb(self, start: Peak, f: fn(Point) -> F64) -> Peak {
+  var best = start, step = scan_step
   for _ in 0..12 {
     step /= 2.0
-    for angle in [best_angle - step, best_angle + step] {
-      value = f(@point(angle.cos(), angle.sin()))
-      if value > best {
-        best_angle = angle
-        best = value
-      }
+    for angle in [best.angle - step, best.angle + step] {
+      best = higher(best, Peak { value: f(@point(angle.cos(), angle.sin())), angle })
     }
   }
 

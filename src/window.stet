@@ -11,8 +11,9 @@ pub table Cause | label: Str {
   heaviest      | "heaviest fluid"
 }
 
-// A fluid pressure in MPa, and the measured depth at which it applies.
-pub data Failure { pressure: F64, depth: Depth }
+// A fluid pressure in MPa, and the measured depth at which it applies. If it's the wall that
+// fails, `angle` says where round the hole.
+pub data Failure { pressure: F64, depth: Depth, angle: F64? = none }
 
 // `failure` is none if the limit is the fluid's own, and doesn't come from the ground.
 pub data Limit { density: Int, cause: Cause, failure: Failure? = none }
@@ -54,6 +55,9 @@ pub fn Window.below(self, limit: Limit) -> Window {
   if limit.density <= @high.density { Window { ..self, high: limit } } else { self }
 }
 
+// Returns true if some density is in both.
+pub fn Window.meets(self, other: Window) -> Bool { not @overlap(other).is_empty() }
+
 // Two parts of the hole can be reported as one if some density suits both, or none suits either.
 pub fn Window.can_join(self, other: Window) -> Bool {
   claim result
@@ -65,7 +69,7 @@ pub fn Window.can_join(self, other: Window) -> Bool {
         and not other.is_empty()
     }
 
-  (@is_empty() and other.is_empty()) or not @overlap(other).is_empty()
+  (@is_empty() and other.is_empty()) or @meets(other)
 }
 
 // Returns true if the wall fails in this way whatever the fluid's pressure.
