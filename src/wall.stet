@@ -205,7 +205,7 @@ pub type Envelope {
 }
 
 // The quantity `mean + along * u + across * v`.
-data Wave { mean: F64, along: F64, across: F64 = 0.0 }
+data Wave { mean: F64, along: F64 = 0.0, across: F64 = 0.0 }
 
 pub fn Envelope.new(stress: HoleStress, water: F64) -> Envelope {
   HoleStress { xx, yy, zz, xy, xz, yz } = stress
@@ -248,23 +248,27 @@ pub fn Envelope.clears(self, strength: Strength, low: F64, high: F64) -> Bool {
       Wave { mean: @axial - floor, along: -axial_swing },
     )
 
-  // If the two are out of order, any overbalance between them will do.
-  is_supported
-    and is_unbroken
-    and if support <= push {
-      @confines_itself(rule, axial_swing, support) and @confines_itself(rule, axial_swing, push)
-    } else {
-      @confines_itself(rule, axial_swing, (@hoop - @axial).clamp(push, support))
-    }
+  if not (is_supported and is_unbroken) { return false }
+  if support <= push {
+    return [support, push].all(level => @confines_itself(rule, axial_swing, Wave { mean: level }))
+  }
+
+  // Out of order, each point may use any overbalance between them. The best evens its two stresses.
+  first = (@hoop - @axial + (@swing - axial_swing)).clamp(push, support)
+  last = (@hoop - @axial - (@swing - axial_swing)).clamp(push, support)
+  @confines_itself(rule, axial_swing, Wave {
+    mean: (first + last) / 2.0,
+    along: (last - first) / 2.0,
+  })
 }
 
 // Returns true only if the two stresses within the wall confine each other at this overbalance.
-fn Envelope.confines_itself(self, rule: ShearRule, axial_swing: F64, overbalance: F64) -> Bool {
+fn Envelope.confines_itself(self, rule: ShearRule, axial_swing: F64, overbalance: Wave) -> Bool {
   ShearRule { strength, slope } = rule
-  hoop = @hoop - overbalance
+  (hoop, swing) = (@hoop - overbalance.mean, @swing + overbalance.along)
   @outweighs_shear(
-    Wave { mean: strength + slope * @axial - hoop, along: @swing - slope * axial_swing },
-    Wave { mean: strength + slope * hoop - @axial, along: axial_swing - slope * @swing },
+    Wave { mean: strength + slope * @axial - hoop, along: swing - slope * axial_swing },
+    Wave { mean: strength + slope * hoop - @axial, along: axial_swing - slope * swing },
     weight: (slope + 1.0) * (slope + 1.0),
   )
 }
