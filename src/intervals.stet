@@ -99,14 +99,11 @@ pub spec fn is_widest(site: Site, settings: Settings, interval: Interval) -> Boo
   }
 }
 
-spec fn has_no_range(site: Site, settings: Settings, depth: Depth) -> Bool {
-  every density: Int { site.rules_out(depth, settings, density) }
-}
-
 // An interval only has no range if each of its centimetres has none.
 pub spec fn writes_off_no_more(site: Site, settings: Settings, interval: Interval) -> Bool {
-  not interval.window.is_empty()
-    or every depth in interval.top..interval.bottom { has_no_range(site, settings, depth) }
+  not interval.window.is_empty() or every depth in interval.top..interval.bottom {
+    every density: Int { site.rules_out(depth, settings, density) }
+  }
 }
 
 // Intervals end at each edge of a layer or a bed, at each multiple of `step`, and where the range
@@ -144,6 +141,12 @@ pub fn assess(site: Site, settings: Settings, step: Step) -> List<Interval> {
   var intervals = List<Interval>(), top: Depth = 0
   var unlined = Window.of_fluids(settings.heaviest)
   while top < site.hole.planned_depth {
+    invariant if intervals.last() is some(last) {
+      last.window.low.density <= unlined.low.density
+        and unlined.high.density <= last.window.high.density
+        and last.window.is_empty() == unlined.is_empty()
+    }
+
     part = next_part(site, layers, top, unlined, settings)
     if unlined.can_join(part.window) {
       unlined = unlined.overlap(part.window)
@@ -217,7 +220,7 @@ fn next_part(
 
   if unlined.meets(whole.window) { return whole }
   if whole.window.is_empty() {
-    bottom = unsafe_bottom(site, layers, whole, settings)
+    bottom = unsafe_bottom(site, layers, top, whole.bottom, whole.window, settings)
     if bottom == whole.bottom { return whole }
     if bottom > top { return assess_part(site, layers, top, bottom, settings) }
   }
@@ -225,10 +228,22 @@ fn next_part(
   // The first centimetre stays in the section above if it can. Then this finds, by halving, how
   // many more can go with it.
   var part = assess_part(site, layers, top, top + 1, settings)
+  spec first_window = part.window
+  prove every density: Int {
+    part.window.has(density) or site.rules_out(top, settings, density)
+  }
+
+  if part.window.is_empty() { return part }
   room = if unlined.meets(part.window) { unlined } else { unlimited }
   if room.meets(whole.window) { return whole }
   var fits = top + 1, too_deep = whole.bottom
   while too_deep - fits > 1 {
+    invariant top < fits
+      and too_deep <= whole.bottom
+      and top == part.top < part.bottom <= whole.bottom
+    invariant not part.window.is_empty()
+    invariant if unlined.meets(first_window) { unlined.meets(part.window) }
+
     middle = (fits + too_deep) / 2
     longer = assess_part(site, layers, top, middle, settings)
     if room.meets(longer.window) {
@@ -242,27 +257,39 @@ fn next_part(
   part
 }
 
-// Returns the first centimetre of the part that some density suits, or else its bottom. One may lie
+// Returns the first centimetre from `top` that some density suits, or else `limit`. One may lie
 // between two that are unsafe, so each has to be looked at.
-fn unsafe_bottom(site: Site, layers: [Layer], part: Interval, settings: Settings) -> Depth {
+fn unsafe_bottom(
+  site: Site,
+  layers: [Layer],
+  top: Depth,
+  limit: Depth,
+  nearby: Window,
+  settings: Settings,
+) -> Depth {
   proved require cores.divides(layers, underground, site.tests)
-  proved require part.top < part.bottom <= site.hole.planned_depth
-  claim if succeeds { part.top <= result <= part.bottom }
+  proved require top <= limit <= site.hole.planned_depth
+  claim if succeeds { top <= result <= limit }
   claim if succeeds {
-    every depth in part.top..result { has_no_range(site, settings, depth) }
+    every depth in top..result {
+      every density: Int { site.rules_out(depth, settings, density) }
+    }
   }
 
   claim if fails Unjudged(unjudged) { site.has_problem(unjudged) }
 
-  var nearby = part.window
-  for depth in part.top..part.bottom {
-    layer = cores.layer_at(layers, site.hole.level_at(depth))
-    if site.is_plainly_unsafe(depth, layer, settings, nearby) { continue }
-    nearby = site.window_at(depth, layer, settings)
-    if not nearby.is_empty() { return depth }
+  if top == limit { return limit }
+  layer = cores.layer_at(layers, site.hole.level_at(top))
+  if site.is_plainly_unsafe(top, layer, settings, nearby) {
+    return unsafe_bottom(site, layers, top + 1, limit, nearby, settings)
   }
 
-  part.bottom
+  window = site.window_at(top, layer, settings)
+  if window.is_empty() {
+    unsafe_bottom(site, layers, top + 1, limit, window, settings)
+  } else {
+    top
+  }
 }
 
 // Judges the stretches from `top` down to `limit`, or to the edge of a layer or a bed if that comes
@@ -282,29 +309,74 @@ fn assess_part(
   proved require cores.divides(layers, underground, site.tests)
   proved require top < limit <= site.hole.planned_depth
   claim if succeeds { top == result.top < result.bottom <= limit }
-  claim if succeeds { is_sound(site, settings, result) }
+  claim if succeeds { is_marked_truly(site, result) }
+  claim if succeeds { is_in_its_bed(site, result) }
+  claim if succeeds { guesses_nothing(site, result) }
+  claim if succeeds { is_judged_throughout(site, settings, result) }
+  claim if succeeds { is_widest(site, settings, result) }
   claim if fails Unjudged(unjudged) { site.has_problem(unjudged) }
 
   level = site.hole.level_at(top)
   layer = cores.layer_at(layers, level)
   band = layer.band.overlap(site.bed_band_at(level))
   end = stretch_bottom(site, top, limit, band)
-  var bottom = end, window = unlimited
-  if end < limit and band.has(site.hole.level_at(end)) {
-    rest = assess_part(site, layers, end, limit, settings)
-    bottom = rest.bottom
-    window = rest.window
+  rest: Interval? = if end < limit and band.has(site.hole.level_at(end)) {
+    assess_part(site, layers, end, limit, settings)
+  } else {
+    none
   }
 
-  window = site.window_at(end - 1, layer, settings, window)
+  deeper = rest?.window else unlimited
+  var window = site.window_at(end - 1, layer, settings, deeper)
   if top < end - 1 { window = site.window_at(top, layer, settings, window) }
-  Interval {
+  part = Interval {
     top,
-    bottom,
+    bottom: rest?.bottom else end,
     layer: layer.band,
     bed: site.bed_at(level),
     is_tested: not layer.tests.is_empty(),
     window,
+  }
+
+  prove every density: Int {
+    if window.has(density) {
+      deeper.has(density)
+        and site.passes(top, settings, density)
+        and site.passes(end - 1, settings, density)
+    } else {
+      not (deeper.has(density)
+        and site.allows(top, settings, density)
+        and site.allows(end - 1, settings, density))
+    }
+  }
+
+  prove is_stretch(site, top, end - 1)
+  proof if rest is some(below) { stays_judged(site, settings, below, part) }
+  proof judges_stretch(site, settings, part, end - 1)
+  prove every density: Int {
+    unlimited.has(density) or not site.allows(top, settings, density)
+  }
+
+  part
+}
+
+proof fn stays_judged(site: Site, settings: Settings, part: Interval, whole: Interval) {
+  claim if is_judged_throughout(site, settings, part)
+      and whole.top <= part.top
+      and part.bottom <= whole.bottom
+      and every density: Int {
+        if whole.window.has(density) { part.window.has(density) }
+      } {
+    every depth in part.top..part.bottom { is_judged(site, settings, whole, depth) }
+  }
+}
+
+proof fn judges_stretch(site: Site, settings: Settings, part: Interval, last: Depth) {
+  claim if last < part.bottom
+      and is_stretch(site, part.top, last)
+      and is_allowed(site, settings, part.window, part.top)
+      and is_allowed(site, settings, part.window, last) {
+    every depth in part.top..=last { is_judged(site, settings, part, depth) }
   }
 }
 

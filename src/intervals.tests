@@ -7,8 +7,8 @@ import ./samples { core, no_margin, upright_site, water }
 import ./stress { GroundStress }
 import ./trials { Trial, crowded_trial }
 
-fn outline(site: Site, step: Step = 1000) -> Text {
-  assess(site, no_margin, step)
+fn outline(site: Site, step: Step = 1000, settings: Settings = no_margin) -> Text {
+  assess(site, settings, step)
     .map(part => "{part.top}-{part.bottom} {part.status().name}")
     .join(", ")
 }
@@ -150,4 +150,24 @@ test "each limit has the cause, pressure and depth that a search for every test 
       expect interval.window == plain_window(trial, interval)
     }
   }
+}
+
+test "rock that a density suits is found, though both ends of its stretch are unsafe" {
+  // Down the last metre, the vertical stress falls from 2 MPa to 1 as the least horizontal one
+  // rises. Both are above the water's 1.4 MPa for 20 cm.
+  stresses = [(0, 0.0, 0.0), (10_000, 2.0, 2.0), (10_000, 2.0, 1.0), (10_100, 1.0, 2.0)].map(
+    ((depth, vertical, least)) => Reading {
+      depth,
+      value: GroundStress { vertical, max_horizontal: least, min_horizontal: least, azimuth: 0.0 },
+    }
+  )
+
+  site = Site {
+    ..upright_site(10_100, [core(0, 10_100, 60.0)]),
+    stresses: Profile.new(stresses),
+    water: water([(0, 0.0), (10_000, 1.4), (10_100, 1.4)]),
+  }
+
+  expect outline(site, settings: Settings { ..no_margin, is_jointed: true })
+    == "0-10000 safe, 10000-10040 unsafe, 10040-10060 safe, 10060-10100 unsafe"
 }

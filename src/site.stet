@@ -127,7 +127,8 @@ pub spec fn Site.opens_joints(self, depth: Int, density: Int) -> Bool {
 }
 
 // The stresses round the hole and the water's pressure, if both were given at this measured depth.
-spec fn Site.load_at(self, depth: Depth) -> Load? {
+// Only claims use this. As a spec function, they would have to show that the geometry returns.
+fn Site.load_at(self, depth: Depth) -> Load? {
   height = @hole.vertical_at(depth)
   stresses = try @stresses.span_at(@hole.level_at(depth))
   water = try @water.span_at(@hole.level_at(depth))
@@ -248,6 +249,9 @@ pub fn Site.window_at(
       }
     }
 
+    invariant identical(window.low, deeper.low) or @is_source_of(window.low, depth, depth + 1)
+    invariant identical(window.high, deeper.high) or @is_source_of(window.high, depth, depth + 1)
+
     if conditions.column.is_cleared(window, envelope, core) { continue }
     pressures = wall.failure_pressures(load.stress, load.water, core.strength)
     window = conditions.column.between(pressures).overlap(window)
@@ -276,16 +280,30 @@ pub fn Site.is_plainly_unsafe(
   conditions = @conditions_at(depth, layer, settings)
   var window = conditions.window
   load = conditions.load else return window.is_empty()
+  prove every density: Int { window.has(density) or @rules_out(depth, settings, density) }
   for core in layer.tests {
+    invariant window.low.density >= 0 and window.high.density <= 13_500
     invariant every density: Int { window.has(density) or @rules_out(depth, settings, density) }
 
     for limit in [nearby.low, nearby.high] {
+      invariant window.low.density >= 0 and window.high.density <= 13_500
       invariant every density: Int { window.has(density) or @rules_out(depth, settings, density) }
 
       if window.is_empty() { return true }
       angle = limit.failure?.angle else continue
       pressures = wall.point_pressures(load.stress, load.water, core.strength, angle)
-      window = window.overlap(conditions.column.between(pressures))
+      here = conditions.column.between(pressures)
+      prove core.top <= @hole.level_at(depth) < core.bottom
+        and any other in @tests { identical(other, core) }
+      prove every density in 0..=13_500 {
+        here.has(density) or @point_fails(depth, core, settings.margin, density)
+      }
+
+      prove every density in 0..=13_500 {
+        here.has(density) or @rules_out(depth, settings, density)
+      }
+
+      window = window.overlap(here)
     }
   }
 
