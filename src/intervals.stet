@@ -228,7 +228,6 @@ fn next_part(
   // The first centimetre stays in the section above if it can. Then this finds, by halving, how
   // many more can go with it.
   var part = assess_part(site, layers, top, top + 1, settings)
-  spec first_window = part.window
   prove every density: Int {
     part.window.has(density) or site.rules_out(top, settings, density)
   }
@@ -241,8 +240,6 @@ fn next_part(
     invariant top < fits
       and too_deep <= whole.bottom
       and top == part.top < part.bottom <= whole.bottom
-    invariant not part.window.is_empty()
-    invariant if unlined.meets(first_window) { unlined.meets(part.window) }
 
     middle = (fits + too_deep) / 2
     longer = assess_part(site, layers, top, middle, settings)

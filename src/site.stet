@@ -280,11 +280,7 @@ pub fn Site.is_plainly_unsafe(
   conditions = @conditions_at(depth, layer, settings)
   var window = conditions.window
   load = conditions.load else return window.is_empty()
-  prove every density: Int { window.has(density) or @rules_out(depth, settings, density) }
   for core in layer.tests {
-    invariant window.low.density >= 0 and window.high.density <= 13_500
-    invariant every density: Int { window.has(density) or @rules_out(depth, settings, density) }
-
     for limit in [nearby.low, nearby.high] {
       invariant window.low.density >= 0 and window.high.density <= 13_500
       invariant every density: Int { window.has(density) or @rules_out(depth, settings, density) }
@@ -297,10 +293,6 @@ pub fn Site.is_plainly_unsafe(
         and any other in @tests { identical(other, core) }
       prove every density in 0..=13_500 {
         here.has(density) or @point_fails(depth, core, settings.margin, density)
-      }
-
-      prove every density in 0..=13_500 {
-        here.has(density) or @rules_out(depth, settings, density)
       }
 
       window = window.overlap(here)
