@@ -48,7 +48,7 @@
   centimetre that some density suits is a section, even between two that are unsafe.
 - The recommended density is the one in the section's range that's nearest to water's 1000 kg/m3,
   rounded up to a multiple of `--mix`. If that multiple is above the range, which `--heaviest` also
-  limits, the density isn't rounded, and the section's line says so.
+  limits, the density stays exact, and the section's line says so. It's never rounded down.
 - `--mix` changes no other figure. So a section is still safe, and gets no extra lining, even if the
   rig can mix nothing in its range.
 - A section with some untested rock is unknown, but still gets a density for its tested intervals.
@@ -62,12 +62,13 @@
   turn of exactly 90 has no shorter way, and is refused until a row shows the way, unless it's a step.
 - A row whose horizontal stresses are equal, such as a row of zeros, has no direction. Its azimuth is
   ignored, and the stresses beside it keep the direction of the next row on that side.
-- A path is refused if it reaches the surface again, or reverses between two stations.
+- A path is refused if it leaves the ground, or reverses between two stations. One that only ends at
+  the surface is accepted.
 - A table is refused if a cell holds a line break, including Unicode's others, and at least as many
   commas as separate the cells of its first row. The line where that cell's row begins is named.
 - Depths go up to 100 km, stresses, strengths and pressures to 10,000 MPa, and friction to 80 degrees.
-- An option that's given twice is refused. Tests from several old holes go in one table, by vertical
-  depth, since `--layers` follows just one old hole.
+- An option that's given twice is refused, but a repeated `--jointed` is accepted. Tests from several
+  old holes go in one table, by vertical depth, since `--layers` follows just one old hole.
 
 With `--layers`:
 

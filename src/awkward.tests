@@ -252,3 +252,21 @@ test "only the centimetres that no density suits are unsafe" with scenarios {
       """
   })
 }
+
+test "the shallowest rock without water is the one that's named, in a metre of many rows"
+    with scenarios {
+  with_site(() => {
+    write_stresses("0,0,0,0,40\n500.4,11.5,9.5,8,40\n500.7,11.5,9.5,8,40\n2000,46,38,32,40")
+    write_water("0,0\n500.2,5")
+    expect run_command(tables).stderr.contains("just below 500.20 m vertical")
+  })
+}
+
+test "a repeated --jointed is accepted, and so is a path that only ends at the surface"
+    with scenarios {
+  with_site(() => {
+    expect report_with("--jointed --jointed") == report_with("--jointed")
+    write_path(each("0,0,0\n100,90,0\n200,180,0", "0,60,0\n100,120,0"))
+    expect report_with("").ends_with("Verdict: safe, with 0 linings.\n")
+  })
+}

@@ -178,7 +178,7 @@ fn can_extend(last: Interval, part: Interval, step: Step) -> Bool {
     and part.is_tested == last.is_tested
 }
 
-// All that `assess` claims of each interval.
+// What holds of an interval wherever the hole is cut.
 spec fn is_sound(site: Site, settings: Settings, interval: Interval) -> Bool {
   is_marked_truly(site, interval)
     and is_in_its_bed(site, interval)
@@ -357,6 +357,7 @@ fn assess_part(
   part
 }
 
+// A part's stretches still count in a longer interval with a narrower window.
 proof fn stays_judged(site: Site, settings: Settings, part: Interval, whole: Interval) {
   claim if is_judged_throughout(site, settings, part)
       and whole.top <= part.top
@@ -368,6 +369,7 @@ proof fn stays_judged(site: Site, settings: Settings, part: Interval, whole: Int
   }
 }
 
+// The ends of a part's first stretch stand for all of that stretch.
 proof fn judges_stretch(site: Site, settings: Settings, part: Interval, last: Depth) {
   claim if last < part.bottom
       and is_stretch(site, part.top, last)
