@@ -1,71 +1,59 @@
 # Notes
 
-## Open questions about the spec
-
-- Is it right to refuse a little more than a cell with a line break and a row's commas? Three ditto
-  marks side by side (`",","`) on two rows hide the second, and leave that cell two commas short. Rule
-  10 comes first, so the commas of the row's one-line cells count too, if those cells begin with one.
+There are no open questions about the spec.
 
 ## Rules that must always hold
 
 1. The intervals cover the planned depth exactly, with no gap and no overlap.
 2. Rock that has no strength test is marked unknown, and is never called safe. With `--layers`, that
    is all the rock that no test was carried to.
-3. A section's recommended density is within the range of every tested interval in it.
+3. A section's recommended density is within the range of every tested interval in it, and rounding
+   never makes it lighter.
 4. A density that's called safe doesn't collapse or crack the wall, or let water in, at the middle of
    any centimetre of its interval, on any side of the hole, by any of the tests on that rock.
-5. I'm only told to line the hole where no one density would do for both sides.
-6. Stresses and water pressures are never guessed beyond the depths that I gave.
+5. Judged centimetre by centimetre, rock is only called unsafe where no density suits it, and a lining
+   is only asked for where no one density would do for both sides.
+6. Stresses and water pressures are never guessed beyond the depths that were given.
 7. A test only counts in the layer that it was taken from, and no part of one in a row with new depths
    is lost, however thin it becomes.
-8. Rounding never makes a recommended density lighter.
-9. `--mix 1` gives the same answers as no `--mix`, and rounds nothing.
-10. No row of a table is silently lost inside another row's cell.
-11. A recommended density above what the least ground stress allows in its section's untested rock
-    always carries a warning.
-12. No rock is called unsafe, and no lining is asked for, that judging the hole centimetre by
-    centimetre would avoid.
+8. No row of a table is silently lost inside another row's cell.
+9. A recommended density above what the least ground stress allows in its section's untested rock
+   always carries a warning.
 
 ## Other rules
 
-- The rock is taken to be intact, so the upper limit is the pressure that cracks the wall. Cracks that
-  are already there open sooner, at the least ground stress, and only `--jointed` adds that limit.
-- Ranges stay 30 kg/m3 clear of each limit, unless `--margin` changes that.
-- Water counts where the rock is untested. Such an interval is still unknown, but a fluid that's known
-  to let its water in is never recommended, even if that takes a lining.
-- There is no lightest fluid. Dry rock that cracks easily can be safe at 30 to 31 kg/m3.
-- A range of any width is worth drilling in, since the margin is already outside it. So a section goes
-  on until its range runs out, and may be left with a few kg/m3.
-- Each centimetre is judged at its middle, so a peak at a row of the stresses or the water is missed by
-  half a centimetre of its slope. A peak that's written with a flat top of 1 cm is judged in full.
-- Each centimetre of hole belongs to the rock at its middle, so a layer's edge is placed to the
-  nearest centimetre, and no layer or gap of a centimetre is too thin to be reported.
-- An interval ends at each edge of a test, at each new top and bottom in `--layers`, at each multiple
-  of `--step`, and where its section's range runs out. That last place is found to the centimetre.
+These are the ones that neither SPEC.md nor README.md gives.
+
+Ranges and sections:
+
 - Ranges are rounded inward to whole kg/m3, and include both ends. A limit within a millionth of a
   kg/m3 of a whole density counts as that density, at either end.
-- Each section goes as deep as it can, to the centimetre, whatever `--step` is. So a single
-  centimetre that some density suits is a section, even between two that are unsafe.
-- The recommended density is the one in the section's range that's nearest to water's 1000 kg/m3,
-  rounded up to a multiple of `--mix`. If that multiple is above the range, which `--heaviest` also
-  limits, the density stays exact, and the section's line says so. It's never rounded down.
-- `--mix` changes no other figure. So a section is still safe, and gets no extra lining, even if the
-  rig can mix nothing in its range.
-- A section with some untested rock is unknown, but still gets a density for its tested intervals.
-  One with no tested rock gets none.
-- The warning on untested rock sets the density, after `--mix`, against the most that `--jointed` would
-  allow. That's the lowest over the section's untested centimetres that the stresses cover, margin
-  included, and may be below 0. A density equal to it gets no warning. The warning changes nothing else.
+- There is no lightest fluid. Dry rock that cracks easily can be safe at 30 to 31 kg/m3.
+- Each centimetre of hole belongs to the rock at its middle. So an edge is placed to the nearest
+  centimetre, no layer or gap of a centimetre is too thin to be reported, and a peak in the stresses or
+  the water is judged in full if it's written with a flat top of 1 cm.
+- An interval ends at each edge of a test, at each new top and bottom in `--layers`, at each multiple
+  of `--step`, and where its section's range runs out.
+- The recommended density, before `--mix`, is the one in the section's range that's nearest to water's
+  1000 kg/m3. A section with some untested rock is unknown, but still gets a density for its tested
+  intervals. One with no tested rock gets none.
+- A fluid that's known to let water in from untested rock is never recommended, even if that takes a
+  lining.
 - Intervals that no density suits form a section of their own, and make the verdict unsafe. That
   includes untested rock whose water needs more than the heaviest fluid, though it stays unknown.
+- The figure in the warning on untested rock includes the margin, and may be below 0.
+
+The tables and the options:
+
 - Between two rows, the horizontal stresses turn the shorter way, so 170 to 10 degrees is 20. A
   turn of exactly 90 has no shorter way, and is refused until a row shows the way, unless it's a step.
 - A row whose horizontal stresses are equal, such as a row of zeros, has no direction. Its azimuth is
   ignored, and the stresses beside it keep the direction of the next row on that side.
 - A path is refused if it leaves the ground, or reverses between two stations. One that only ends at
   the surface is accepted.
-- A table is refused if a cell holds a line break, including Unicode's others, and at least as many
-  commas as separate the cells of its first row. The line where that cell's row begins is named.
+- When a cell may be hiding a row, Unicode's other line breaks count as line breaks, and the commas of
+  any one-line cell in its row that begins with a comma count as its own. So three ditto marks side by
+  side (`",","`) on two rows are refused. The line where the cell's row begins is named.
 - Depths go up to 100 km, stresses, strengths and pressures to 10,000 MPa, and friction to 80 degrees.
 - An option that's given twice is refused, but a repeated `--jointed` is accepted. Tests from several
   old holes go in one table, by vertical depth, since `--layers` follows just one old hole.
@@ -73,7 +61,7 @@
 With `--layers`:
 
 - The part of a test within a row's old depths goes to the same fraction of that row's new depths.
-  Fractions are of vertical thickness, in both holes. Stresses and water never move.
+  Fractions are of vertical thickness, in both holes.
 - A part's edges round to the nearest centimetre. One that would round to nothing keeps the centimetre
   where its middle falls at the new site. In both, a tie goes deeper, and 0.00000002 cm short of a tie
   counts as one. A gap that rounds to nothing closes.
@@ -89,4 +77,3 @@ With `--layers`:
   - a name that's blank or has a line break, including Unicode's other line breaks
   - a test or a row that goes beyond the old path's end
   - an old station inclined at 90 degrees or more
-- `--old-path` without `--layers` is refused.
