@@ -1,61 +1,27 @@
 // Sites that are easy to get wrong. The whole reports are as those who met them wrote them out.
-import server/scenarios { CommandResult, run_command, write_file }
-import ./main
+import server/scenarios { write_file }
+import ./command/harness { refused, report_with, run_with, with_site, write_table }
+import ./tables { TableKind }
 
-const tables = "--cores cores.csv --stresses stresses.csv --water water.csv --path path.csv"
-const core_names = "top_tvd_m,bottom_tvd_m,ucs_mpa,tensile_mpa,friction_deg,poisson"
-const noted_core_names = "{core_names},note\n"
-
-fn write_cores(rows: Str) { write_file("cores.csv", "{core_names}\n{rows}\n") }
-
-fn write_stresses(rows: Str) {
-  names = "tvd_m,vertical_mpa,max_horizontal_mpa,min_horizontal_mpa,max_azimuth_deg"
-  write_file("stresses.csv", "{names}\n{rows}\n")
-}
-
-fn write_water(rows: Str) { write_file("water.csv", "tvd_m,pressure_mpa\n{rows}\n") }
-
-fn write_path(rows: Str) {
-  write_file("path.csv", "md_m,inclination_deg,azimuth_deg\n{rows}\n")
-}
-
-// Starts with an upright hole of 1 km in one rock.
-fn with_site(scene: fn()) {
-  scenarios.run(main.main, autostart: false, () => {
-    write_cores("0,2000,30,3,35,0.25")
-    write_stresses("0,0,0,0,40\n2000,46,38,32,40")
-    write_water("0,0\n2000,20")
-    write_path("0,0,0\n1000,0,0")
-    scene()
-  })
-}
-
-fn report_with(options: Str) -> Text {
-  result = run_command("{tables} {options}")
-  expect result.exit_code == 0 and result.stderr == ""
-  result.stdout
+fn write_noted_cores(rows: Str) {
+  write_file("cores.csv", "{TableKind.cores.heading},note\n{rows}\n")
 }
 
 test "ditto marks that would hide a weak test are refused" with scenarios {
   with_site(() => {
-    write_file(
-      "cores.csv",
-      noted_core_names
-        + "0,2000,30,3,35,0.25,lab A\n100,200,30,3,35,0.25,\"\n400,500,2,0.1,15,0.35,\"\n",
+    write_noted_cores(
+      "0,2000,30,3,35,0.25,lab A\n100,200,30,3,35,0.25,\"\n400,500,2,0.1,15,0.35,\""
     )
-    expect run_command(tables) == CommandResult {
-      exit_code: 2,
-      stderr: "borehole: cores.csv: a quoted cell seems to hold another row, as ditto marks (\") would make it, on line 3\n",
-    }
+    expect run_with() == refused(
+      "cores.csv: a quoted cell seems to hold another row, as ditto marks (\") would make it, on line 3"
+    )
   })
 }
 
 test "a note may have a line break and fewer commas than a row" with scenarios {
   with_site(() => {
-    write_file(
-      "cores.csv",
-      noted_core_names
-        + "0,2000,30,3,35,0.25,\"grey, fine,\n2\"\" plug\"\n400,500,2,0.1,15,0.35,lab A\n",
+    write_noted_cores(
+      "0,2000,30,3,35,0.25,\"grey, fine,\n2\"\" plug\"\n400,500,2,0.1,15,0.35,lab A"
     )
     expect report_with("--step 1000") == """
       Depths are in metres along the hole. Densities are in kg/m3, with a margin of 30.
@@ -82,8 +48,8 @@ test "a note may have a line break and fewer commas than a row" with scenarios {
 
 test "a limit that's exactly a whole density is that density, at either end" with scenarios {
   with_site(() => {
-    write_stresses("0,0,0,0,40\n2000,46,42,39.2266,40")
-    write_water("0,0\n2000,19.6133")
+    write_table(:stresses, "0,0,0,0,40\n2000,46,42,39.2266,40")
+    write_table(:water, "0,0\n2000,19.6133")
     expect report_with("--step 1000 --margin 50 --mix 50 --jointed") == """
       Depths are in metres along the hole. Densities are in kg/m3, with a margin of 50.
 
@@ -101,10 +67,10 @@ test "a limit that's exactly a whole density is that density, at either end" wit
 
 test "a density that may crack untested rock has a warning" with scenarios {
   with_site(() => {
-    write_cores("1500,2000,30,3,35,0.25")
-    write_stresses("0,0,0,0,40\n1500,34.5,22,19,40\n1500,34.5,33,32,40\n2000,46,44,42,40")
-    write_water("0,0\n1500,15\n1500,27\n2000,36")
-    write_path("0,0,0\n2000,0,0")
+    write_table(:cores, "1500,2000,30,3,35,0.25")
+    write_table(:stresses, "0,0,0,0,40\n1500,34.5,22,19,40\n1500,34.5,33,32,40\n2000,46,44,42,40")
+    write_table(:water, "0,0\n1500,15\n1500,27\n2000,36")
+    write_table(:path, "0,0,0\n2000,0,0")
     expect report_with("--step 2000") == """
       Depths are in metres along the hole. Densities are in kg/m3, with a margin of 30.
 
@@ -124,9 +90,9 @@ test "a density that may crack untested rock has a warning" with scenarios {
 
 test "so has one that's only too heavy once it's rounded" with scenarios {
   with_site(() => {
-    write_cores("300,2000,30,3,35,0.25")
-    write_stresses("0,0,0,0,40\n300,6.9,4.5,3.75,40\n300,6.9,5.7,4.8,40\n2000,46,38,32,40")
-    write_water("0,0\n300,3\n1000,11.7")
+    write_table(:cores, "300,2000,30,3,35,0.25")
+    write_table(:stresses, "0,0,0,0,40\n300,6.9,4.5,3.75,40\n300,6.9,5.7,4.8,40\n2000,46,38,32,40")
+    write_table(:water, "0,0\n300,3\n1000,11.7")
     expect report_with("--step 1000 --mix 50") == """
       Depths are in metres along the hole. Densities are in kg/m3, with a margin of 30.
 
@@ -153,20 +119,20 @@ fn crack_limits(options: Str = "") -> List<Text> {
 test "a density that equals what the least stress allows has no warning" with scenarios {
   with_site(() => {
     // 1050 is recommended, and 1.0591182 MPa at 100 m is exactly 1080.
-    write_cores("100,2000,30,3,35,0.25")
+    write_table(:cores, "100,2000,30,3,35,0.25")
     (least, limits) = each((1.0591182, ""), (1.0591181, "1049."), (0.0, "-30."))
     upper = each("{least},2,2", "2,2,{least}")
-    write_stresses("0,0,0,0,40\n100,{upper},40\n100,2.3,1.9,1.6,40\n2000,46,38,32,40")
+    write_table(:stresses, "0,0,0,0,40\n100,{upper},40\n100,2.3,1.9,1.6,40\n2000,46,38,32,40")
     expect crack_limits().join("") == limits
   })
 }
 
 test "only untested rock that the stresses cover counts toward the warning" with scenarios {
   with_site(() => {
-    write_cores("100,2000,30,9,35,0.25")
-    write_stresses("100,2.3,1,0.9,40\n2000,46,38,32,40")
+    write_table(:cores, "100,2000,30,9,35,0.25")
+    write_table(:stresses, "100,2.3,1,0.9,40\n2000,46,38,32,40")
     expect crack_limits() == []
-    write_stresses("99.99,2.3,1,0.9,40\n2000,46,38,32,40")
+    write_table(:stresses, "99.99,2.3,1,0.9,40\n2000,46,38,32,40")
     expect crack_limits() == ["887."]
     expect crack_limits("--jointed") == []
   })
@@ -174,18 +140,18 @@ test "only untested rock that the stresses cover counts toward the warning" with
 
 test "a section with no density has no warning" with scenarios {
   with_site(() => {
-    write_cores("")
-    write_stresses("0,0,0,0,40\n2000,46,38,10,40")
+    write_table(:cores)
+    write_table(:stresses, "0,0,0,0,40\n2000,46,38,10,40")
     expect crack_limits() == []
   })
 }
 
 test "a rise within a metre takes one lining, and leaves the hole safe" with scenarios {
   with_site(() => {
-    write_cores("0,2000,30,1,35,0.25")
-    write_stresses("0,0,0,0,40\n1000,23,17,14,40\n1001,23,22,21,40\n2000,46,44,42,40")
-    write_water("0,0\n1000,10\n1001,17\n2000,35")
-    write_path("0,0,0\n1200,0,0")
+    write_table(:cores, "0,2000,30,1,35,0.25")
+    write_table(:stresses, "0,0,0,0,40\n1000,23,17,14,40\n1001,23,22,21,40\n2000,46,44,42,40")
+    write_table(:water, "0,0\n1000,10\n1001,17\n2000,35")
+    write_table(:path, "0,0,0\n1200,0,0")
     expect report_with("--step 2000") == """
       Depths are in metres along the hole. Densities are in kg/m3, with a margin of 30.
 
@@ -207,10 +173,10 @@ test "a rise within a metre takes one lining, and leaves the hole safe" with sce
 
 test "a rise over five metres takes no more linings than it must" with scenarios {
   with_site(() => {
-    write_cores("0,2000,30,0.1,35,0.25")
-    write_stresses("0,0,0,0,0\n300,6.9,3.7,3.7,0\n305,7,6.5,6.5,0\n355,8.2,7.6,7.6,0")
-    write_water("0,0\n300,3\n305,5.6\n355,6.6")
-    write_path("0,0,0\n355,0,0")
+    write_table(:cores, "0,2000,30,0.1,35,0.25")
+    write_table(:stresses, "0,0,0,0,0\n300,6.9,3.7,3.7,0\n305,7,6.5,6.5,0\n355,8.2,7.6,7.6,0")
+    write_table(:water, "0,0\n300,3\n305,5.6\n355,6.6")
+    write_table(:path, "0,0,0\n355,0,0")
     expect report_with("--step 1000") == """
       Depths are in metres along the hole. Densities are in kg/m3, with a margin of 30.
 
@@ -232,8 +198,8 @@ test "a rise over five metres takes no more linings than it must" with scenarios
 
 test "only the centimetres that no density suits are unsafe" with scenarios {
   with_site(() => {
-    write_water("0,0\n500,5\n600,9")
-    write_path("0,0,0\n600,0,0")
+    write_table(:water, "0,0\n500,5\n600,9")
+    write_table(:path, "0,0,0\n600,0,0")
     expect report_with("--step 1000 --heaviest 1400") == """
       Depths are in metres along the hole. Densities are in kg/m3, with a margin of 30.
 
@@ -256,9 +222,9 @@ test "only the centimetres that no density suits are unsafe" with scenarios {
 test "the shallowest rock without water is the one that's named, in a metre of many rows"
     with scenarios {
   with_site(() => {
-    write_stresses("0,0,0,0,40\n500.4,11.5,9.5,8,40\n500.7,11.5,9.5,8,40\n2000,46,38,32,40")
-    write_water("0,0\n500.2,5")
-    expect run_command(tables).stderr.contains("just below 500.20 m vertical")
+    write_table(:stresses, "0,0,0,0,40\n500.4,11.5,9.5,8,40\n500.7,11.5,9.5,8,40\n2000,46,38,32,40")
+    write_table(:water, "0,0\n500.2,5")
+    expect run_with().stderr.contains("just below 500.20 m vertical")
   })
 }
 
@@ -266,7 +232,7 @@ test "a repeated --jointed is accepted, and so is a path that only ends at the s
     with scenarios {
   with_site(() => {
     expect report_with("--jointed --jointed") == report_with("--jointed")
-    write_path(each("0,0,0\n100,90,0\n200,180,0", "0,60,0\n100,120,0"))
-    expect report_with("").ends_with("Verdict: safe, with 0 linings.\n")
+    write_table(:path, each("0,0,0\n100,90,0\n200,180,0", "0,60,0\n100,120,0"))
+    expect report_with().ends_with("Verdict: safe, with 0 linings.\n")
   })
 }

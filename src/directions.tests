@@ -4,6 +4,7 @@ import random
 import ./input
 import ./profile
 import ./stress { direction }
+import ./tables { table_text }
 
 // The azimuth is in tenths of a degree.
 data Row { max_horizontal: Int, min_horizontal: Int, azimuth: Int }
@@ -34,8 +35,7 @@ fn Row.mirrored(self) -> Row { Row { ..self, azimuth: -@azimuth } }
 // table is refused.
 fn stress_along(above: Row, below: Row, level: Int, bearing: F64) -> F64? {
   stresses = input.read_stresses(
-    "tvd_m,vertical_mpa,max_horizontal_mpa,min_horizontal_mpa,max_azimuth_deg\n"
-      + "0,{above.cells()}\n10,{below.cells()}\n"
+    table_text(:stresses, "0,{above.cells()}\n10,{below.cells()}\n")
   ) catch _ {
     return none
   }

@@ -1,8 +1,5 @@
 import random
-
-const core_names = "top_tvd_m,bottom_tvd_m,ucs_mpa,tensile_mpa,friction_deg,poisson\n"
-const stress_names = "tvd_m,vertical_mpa,max_horizontal_mpa,min_horizontal_mpa,max_azimuth_deg\n"
-const path_names = "md_m,inclination_deg,azimuth_deg\n"
+import ./tables { table_text }
 
 fn refusal<T>(read: fn() -> T fails BadTable) -> Text {
   _ = read() catch e { return e.message }
@@ -14,16 +11,16 @@ test "columns are found by name, as a spreadsheet writes them" {
     + "\"shale, grey\", 0.3,25,2,22,10.5,20.250\r\n,,,,,,\r\n"
   strength = Strength { compressive: 25.0, tensile: 2.0, friction: 22.0, poisson: 0.3 }
   expect read_cores(text) == [CoreTest { top: 1050, bottom: 2025, strength }]
-  expect read_cores(core_names).is_empty()
+  expect read_cores(table_text(:cores)).is_empty()
 }
 
 test "each column of the stresses goes to its place" {
-  span = read_stresses(stress_names + "0,0,0,0,0\n10,4,3,2,70\n").span_at(0)
+  span = read_stresses(table_text(:stresses, "0,0,0,0,0\n10,4,3,2,70\n")).span_at(0)
   stress = GroundStress { vertical: 4.0, max_horizontal: 3.0, min_horizontal: 2.0, azimuth: 70.0 }
   expect span?.below == Reading { depth: 1000, value: stress }
 }
 
-fn core_refusal(row: Str) -> Text { refusal(() => read_cores(core_names + row)) }
+fn core_refusal(row: Str) -> Text { refusal(() => read_cores(table_text(:cores, row))) }
 
 test "a bad value is refused with its line" {
   expect core_refusal("0,1,{each("-5", "NaN", "inf", "3e7")},1,30,0.2")
@@ -40,7 +37,7 @@ test "a bad value is refused with its line" {
 test "a row that contradicts itself or the first row is refused" {
   expect core_refusal("1,1,5,1,30,0.2") == "bottom_tvd_m must be deeper than top_tvd_m, on line 2"
   expect core_refusal("0,1,5") == "a row has a different number of cells than the header, on line 2"
-  expect refusal(() => read_stresses(stress_names + "10,4,2,3,70"))
+  expect refusal(() => read_stresses(table_text(:stresses, "10,4,2,3,70")))
     == "min_horizontal_mpa is above max_horizontal_mpa, on line 2"
 }
 
@@ -50,21 +47,22 @@ test "a table needs its columns, even if it has no rows" {
 }
 
 test "rows that don't fit together are refused" {
-  expect refusal(() => read_water("tvd_m,pressure_mpa\n5,1\n\n4,1\n"))
+  expect refusal(() => read_water(table_text(:water, "5,1\n\n4,1\n")))
     == "depths must increase, though one may be given twice to make a step, on line 4"
-  expect refusal(() => read_path(path_names + "0,0,0\n9,0,0\n9,5,0\n"))
+  expect refusal(() => read_path(table_text(:path, "0,0,0\n9,0,0\n9,5,0\n")))
     == "each station must be farther along the hole than the one before, on line 4"
-  expect refusal(() => read_path(path_names)) == "the path needs at least two stations"
+  expect refusal(() => read_path(table_text(:path))) == "the path needs at least two stations"
 }
 
 test "a quarter turn of the stresses is refused, since neither way round is shorter" {
-  expect refusal(() => read_stresses(stress_names + "5,4,3,2,166.4\n9,4,3,2,{each(76.4, 256.4)}\n"))
-    == "the horizontal stresses turn 90 degrees, so add a row to show which way, on line 3"
+  expect refusal(
+    () => read_stresses(table_text(:stresses, "5,4,3,2,166.4\n9,4,3,2,{each(76.4, 256.4)}\n"))
+  ) == "the horizontal stresses turn 90 degrees, so add a row to show which way, on line 3"
 }
 
 test "a quarter turn is accepted at a step, or from a row that has no direction" {
   rows = each("5,4,3,2,0\n5,4,3,2,90\n", "5,4,2,2,0\n9,4,3,2,90\n", "5,4,3,2,0\n9,4,2,2,90\n")
-  expect refusal(() => read_stresses(stress_names + rows)) == "accepted"
+  expect refusal(() => read_stresses(table_text(:stresses, rows))) == "accepted"
 }
 
 test "other columns may share a name, but one that's read may not" {
@@ -97,11 +95,9 @@ test "other columns change nothing, whatever they hold and wherever they are" {
   }
 }
 
-const layer_names = "name,old_top_md_m,old_bottom_md_m,new_top_tvd_m,new_bottom_tvd_m\n"
-
 test "layers come in any order, and either pair of depths may be blank" {
   rows = " grey shale ,2,3,7,9.5\ncoal,3,4, ,\n,,,,\ndolerite,,,5,7\n"
-  expect read_layers(layer_names + rows, 400).all == [
+  expect read_layers(table_text(:layers, rows), 400).all == [
     beds.Bed { name: "dolerite", old_depths: none, new_depths: Run { top: 500, bottom: 700 } },
     beds.Bed {
       name: "grey shale",
@@ -112,7 +108,9 @@ test "layers come in any order, and either pair of depths may be blank" {
 }
 
 // The old hole is 100 m long.
-fn layer_refusal(rows: Str) -> Text { refusal(() => read_layers(layer_names + rows, 10_000)) }
+fn layer_refusal(rows: Str) -> Text {
+  refusal(() => read_layers(table_text(:layers, rows), 10_000))
+}
 
 test "a layer's depths come in pairs, and stay within the old hole" {
   expect layer_refusal("a,5,{each(5, 4)},1,2")

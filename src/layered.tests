@@ -1,59 +1,30 @@
 // Whole reports with --layers, as the geologists who asked for it wrote them out.
-import server/scenarios { run_command, write_file }
-import ./main
-
-const core_names = "top_md_m,bottom_md_m,ucs_mpa,tensile_mpa,friction_deg,poisson\n"
-const layer_names = "name,old_top_md_m,old_bottom_md_m,new_top_tvd_m,new_bottom_tvd_m\n"
-const stress_names = "tvd_m,vertical_mpa,max_horizontal_mpa,min_horizontal_mpa,max_azimuth_deg\n"
-const water_names = "tvd_m,pressure_mpa\n"
-const path_names = "md_m,inclination_deg,azimuth_deg\n"
-
-fn with_site(scene: fn()) {
-  scenarios.run(main.main, autostart: false, () => {
-    write_file("s", stress_names + "0,0,0,0,40\n2000,46,38,32,40")
-    write_file("w", water_names + "0,0\n2000,20")
-    scene()
-  })
-}
-
-fn report_with(options: Str) -> Text {
-  result = run_command("--cores c --stresses s --water w --path p --layers l {options}")
-  expect result.exit_code == 0 and result.stderr == ""
-  result.stdout
-}
+import server/scenarios
+import ./command/harness { report_with, with_site, write_table }
 
 test "both holes may be slanted" with scenarios {
   with_site(() => {
-    write_file(
-      "c",
-      core_names + """
-        0,400,30,3,35,0.25
-        400,700,14,1.5,24,0.32
-        700,1000,25,2,30,0.3
-        1000,1300,70,5,38,0.28
-        """,
-    )
-    write_file(
-      "l",
-      layer_names + """
-        sandstone,0,400,0,350
-        shale,400,1000,350,900
-        limestone,1000,1300,900,1400
-        """,
-    )
-    write_file(
-      "s",
-      stress_names + """
-        0,0,0,0,40
-        900,19.8,16.2,12.6,40
-        900,19.8,19,17.5,40
-        2000,44,42,39,40
-        """,
-    )
-    write_file("w", water_names + "0,0\n900,9\n900,14\n2000,29")
-    write_file("p", path_names + "0,0,0\n400,0,0\n1000,30,120\n1400,30,120")
-    write_file("o", path_names + "0,0,0\n400,0,0\n1000,60,200\n1300,60,200")
-    expect report_with("--old-path o --step 2000") == """
+    write_table(:old_cores, """
+      0,400,30,3,35,0.25
+      400,700,14,1.5,24,0.32
+      700,1000,25,2,30,0.3
+      1000,1300,70,5,38,0.28
+      """)
+    write_table(:layers, """
+      sandstone,0,400,0,350
+      shale,400,1000,350,900
+      limestone,1000,1300,900,1400
+      """)
+    write_table(:stresses, """
+      0,0,0,0,40
+      900,19.8,16.2,12.6,40
+      900,19.8,19,17.5,40
+      2000,44,42,39,40
+      """)
+    write_table(:water, "0,0\n900,9\n900,14\n2000,29")
+    write_table(:path, "0,0,0\n400,0,0\n1000,30,120\n1400,30,120")
+    write_table(:old_path, "0,0,0\n400,0,0\n1000,60,200\n1300,60,200")
+    expect report_with("--layers layers.csv --old-path old-path.csv --step 2000") == """
       Depths are in metres along the hole. Densities are in kg/m3, with a margin of 30.
 
       Section    From       To  To (vertical)  Layer      Status  Range      Lower limit             Upper limit
@@ -73,23 +44,17 @@ test "both holes may be slanted" with scenarios {
 
 test "a weak seam isn't lost, however thin it becomes" with scenarios {
   with_site(() => {
-    write_file(
-      "c",
-      core_names + """
-        0,550.02,70,5,38,0.28
-        550.02,550.04,1,0.1,15,0.35
-        550.04,600,70,5,38,0.28
-        """,
-    )
-    write_file(
-      "l",
-      layer_names + """
-        upper limestone,0,500,0,500
-        lower limestone,500,600,500,510
-        """,
-    )
-    write_file("p", path_names + "0,0,0\n510,0,0")
-    expect report_with("--step 1000") == """
+    write_table(:old_cores, """
+      0,550.02,70,5,38,0.28
+      550.02,550.04,1,0.1,15,0.35
+      550.04,600,70,5,38,0.28
+      """)
+    write_table(:layers, """
+      upper limestone,0,500,0,500
+      lower limestone,500,600,500,510
+      """)
+    write_table(:path, "0,0,0\n510,0,0")
+    expect report_with("--layers layers.csv --step 1000") == """
       Depths are in metres along the hole. Densities are in kg/m3, with a margin of 30.
 
       Section    From      To  To (vertical)  Layer            Status  Range      Lower limit            Upper limit
@@ -115,25 +80,19 @@ test "a weak seam isn't lost, however thin it becomes" with scenarios {
 
 test "core with no test is listed where it leaves the hole unknown" with scenarios {
   with_site(() => {
-    write_file(
-      "c",
-      core_names + """
-        0,200,30,3,35,0.25
-        200,350,14,1.5,24,0.32
-        380,560,20,2,28,0.3
-        560,800,70,5,38,0.28
-        """,
-    )
-    write_file(
-      "l",
-      layer_names + """
-        sandstone,0,200,0,260
-        shale,200,500,260,860
-        limestone,500,800,860,1010
-        """,
-    )
-    write_file("p", path_names + "0,0,0\n1000,0,0")
-    expect report_with("--step 1000") == """
+    write_table(:old_cores, """
+      0,200,30,3,35,0.25
+      200,350,14,1.5,24,0.32
+      380,560,20,2,28,0.3
+      560,800,70,5,38,0.28
+      """)
+    write_table(:layers, """
+      sandstone,0,200,0,260
+      shale,200,500,260,860
+      limestone,500,800,860,1010
+      """)
+    write_table(:path, "0,0,0\n1000,0,0")
+    expect report_with("--layers layers.csv --step 1000") == """
       Depths are in metres along the hole. Densities are in kg/m3, with a margin of 30.
 
       Section    From       To  To (vertical)  Layer      Status   Range      Lower limit             Upper limit
@@ -157,26 +116,20 @@ test "core with no test is listed where it leaves the hole unknown" with scenari
 
 test "a missing layer's tests aren't used, and a new layer is untested" with scenarios {
   with_site(() => {
-    write_file(
-      "c",
-      core_names + """
-        0,300,30,3,35,0.25
-        300,320,3,0.2,20,0.35
-        320,340,5,0.4,20,0.35
-        340,750,70,5,38,0.28
-        """,
-    )
-    write_file(
-      "l",
-      layer_names + """
-        sandstone,0,300,30,330
-        coal,300,340,,
-        dolerite,,,330,400
-        limestone,340,700,420,950
-        """,
-    )
-    write_file("p", path_names + "0,0,0\n900,0,0")
-    expect report_with("--step 1000") == """
+    write_table(:old_cores, """
+      0,300,30,3,35,0.25
+      300,320,3,0.2,20,0.35
+      320,340,5,0.4,20,0.35
+      340,750,70,5,38,0.28
+      """)
+    write_table(:layers, """
+      sandstone,0,300,30,330
+      coal,300,340,,
+      dolerite,,,330,400
+      limestone,340,700,420,950
+      """)
+    write_table(:path, "0,0,0\n900,0,0")
+    expect report_with("--layers layers.csv --step 1000") == """
       Depths are in metres along the hole. Densities are in kg/m3, with a margin of 30.
 
       Section    From      To  To (vertical)  Layer      Status   Range      Lower limit            Upper limit
@@ -201,28 +154,22 @@ test "a missing layer's tests aren't used, and a new layer is untested" with sce
 test "a repeated layer gets its tests each time, and its untested core is listed once"
     with scenarios {
   with_site(() => {
-    write_file(
-      "c",
-      core_names + """
-        0,300,30,3,35,0.25
-        300,340,14,1.5,24,0.32
-        360,400,14,1.5,24,0.32
-        400,600,70,5,38,0.28
-        650,700,70,5,38,0.28
-        """,
-    )
-    write_file(
-      "l",
-      layer_names + """
-        limestone,400,700,650,950
-        shale,300,400,550,650
-        sandstone,0,300,0,300
-        shale,300,400,300,400
-        limestone,400,550,400,550
-        """,
-    )
-    write_file("p", path_names + "0,0,0\n800,0,0")
-    expect report_with("--step 1000") == """
+    write_table(:old_cores, """
+      0,300,30,3,35,0.25
+      300,340,14,1.5,24,0.32
+      360,400,14,1.5,24,0.32
+      400,600,70,5,38,0.28
+      650,700,70,5,38,0.28
+      """)
+    write_table(:layers, """
+      limestone,400,700,650,950
+      shale,300,400,550,650
+      sandstone,0,300,0,300
+      shale,300,400,300,400
+      limestone,400,550,400,550
+      """)
+    write_table(:path, "0,0,0\n800,0,0")
+    expect report_with("--layers layers.csv --step 1000") == """
       Depths are in metres along the hole. Densities are in kg/m3, with a margin of 30.
 
       Section    From      To  To (vertical)  Layer      Status   Range      Lower limit            Upper limit
@@ -248,7 +195,7 @@ test "a repeated layer gets its tests each time, and its untested core is listed
 }
 
 fn core_lines() -> List<Text> {
-  report_with("")
+  report_with("--layers layers.csv")
     .lines()
     .filter_map(line => if line.ends_with(" the old hole.") { Text(line) } else { none })
 }
@@ -257,30 +204,30 @@ test "core isn't listed if its gap closes, a thin test fills it, or the hole sto
     with scenarios {
   with_site(() => {
     runs = ["0,10.01", "10.04,20.04", "20.05,20.06", "20.1,30", "40,50"]
-    write_file("c", core_names + runs.map(run => "{run},30,3,35,0.25\n").join(""))
-    write_file("l", layer_names + "shale,0,100,0,10")
-    write_file("p", path_names + "0,0,0\n3,0,0")
+    write_table(:old_cores, runs.map(run => "{run},30,3,35,0.25").join("\n"))
+    write_table(:layers, "shale,0,100,0,10")
+    write_table(:path, "0,0,0\n3,0,0")
     expect core_lines() == []
-    write_file("p", path_names + "0,0,0\n3.01,0,0")
+    write_table(:path, "0,0,0\n3.01,0,0")
     expect core_lines() == ["Core to test: shale, 30.00 to 40.00 m along the old hole."]
   })
 }
 
 test "with no rows, all the rock is unknown and no test is used" with scenarios {
   with_site(() => {
-    write_file("c", core_names + "5,9,30,3,35,0.25\n0,6,30,3,35,0.25")
-    write_file("l", layer_names)
-    write_file("p", path_names + "0,0,0\n9,0,0")
-    expect report_with("").contains("9.00  -      unknown")
+    write_table(:old_cores, "5,9,30,3,35,0.25\n0,6,30,3,35,0.25")
+    write_table(:layers)
+    write_table(:path, "0,0,0\n9,0,0")
+    expect report_with("--layers layers.csv").contains("9.00  -      unknown")
     expect core_lines() == ["Tests not used: 0.00 to 9.00 m along the old hole."]
   })
 }
 
 test "a name can't send an escape to the terminal" with scenarios {
   with_site(() => {
-    write_file("c", core_names)
-    write_file("l", layer_names + "gr\u{e8}s\u{1b}[2J,0,9,0,9")
-    write_file("p", path_names + "0,0,0\n9,0,0")
-    expect report_with("").count("gr\u{e8}s\u{fffd}[2J") == 2
+    write_table(:old_cores)
+    write_table(:layers, "gr\u{e8}s\u{1b}[2J,0,9,0,9")
+    write_table(:path, "0,0,0\n9,0,0")
+    expect report_with("--layers layers.csv").count("gr\u{e8}s\u{fffd}[2J") == 2
   })
 }

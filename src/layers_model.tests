@@ -1,9 +1,10 @@
 // Sets the real main against a slow model of --layers, which converts the tests as if by hand, and
 // looks at every centimetre. It shares only the planned hole's geometry with the program.
 import random
-import server/scenarios { run_command, write_file }
+import server/scenarios
+import ./command/harness { in_metres, report_with, with_site, write_table }
 import ./hole { Hole, Station }
-import ./main
+import ./tables { TableKind }
 
 data Span { top: Int, bottom: Int }
 data ModelRow { name: Text, from: Span?, to: Span? }
@@ -132,8 +133,6 @@ fn Survey.core_lines(self, unknown_levels: [Int]) -> List<Text> {
     + unused.map(run => "Tests not used: {along(run.top, run.bottom)}")
 }
 
-fn in_metres(depth: Int) -> Text { (F64(depth) / 100.0).to_fixed(2) }
-
 fn along(top: Int, bottom: Int) -> Text {
   "{in_metres(top)} to {in_metres(bottom)} m along the old hole."
 }
@@ -142,32 +141,18 @@ fn pair(span: Span?) -> Text {
   span.map(given => "{in_metres(given.top)},{in_metres(given.bottom)}") else ","
 }
 
-fn write_table(name: Str, columns: Str, rows: [Text]) {
-  write_file(name, "{columns}\n{rows.join("\n")}\n")
-}
-
-fn report_on(tests: [ModelTest], depth_names: Str, options: Str) -> Text {
-  write_table(
-    "c",
-    "{depth_names},ucs_mpa,tensile_mpa,friction_deg,poisson",
-    tests.map(core => "{pair(core.span)},{F64(core.compressive) / 1000.0},0,30,0.25"),
-  )
-  result = run_command("--cores c --stresses s --water w --path p {options}")
-  expect result.exit_code == 0 and result.stderr == ""
-  result.stdout
+fn report_on(tests: [ModelTest], kind: TableKind, options: Str = "") -> Text {
+  rows = tests.map(core => "{pair(core.span)},{F64(core.compressive) / 1000.0},0,30,0.25")
+  write_table(kind, rows.join("\n"))
+  report_with(options)
 }
 
 fn Survey.report(self) -> Text {
-  path_names = "md_m,inclination_deg,azimuth_deg"
-  write_table("p", path_names, @path.map(row => "{in_metres(row.depth)},{row.inclination},0"))
-  write_table("o", path_names, ["0,0,0", "{in_metres(old_length)},{@old_turn},70"])
-  write_table(
-    "l",
-    "name,old_top_md_m,old_bottom_md_m,new_top_tvd_m,new_bottom_tvd_m",
-    @rows.map(row => "{row.name},{pair(row.from)},{pair(row.to)}"),
-  )
-  old_path = if @old_turn > 0 { " --old-path o" } else { "" }
-  report_on(@tests, "top_md_m,bottom_md_m", "--layers l{old_path}")
+  write_table(:path, @path.map(row => "{in_metres(row.depth)},{row.inclination},0").join("\n"))
+  write_table(:old_path, "0,0,0\n{in_metres(old_length)},{@old_turn},70")
+  write_table(:layers, @rows.map(row => "{row.name},{pair(row.from)},{pair(row.to)}").join("\n"))
+  old_path = if @old_turn > 0 { " --old-path old-path.csv" } else { "" }
+  report_on(@tests, :old_cores, "--layers layers.csv{old_path}")
 }
 
 fn table_cells(report: Str) -> List<List<Text>> {
@@ -198,7 +183,7 @@ fn checked_report(survey: Survey) -> Text {
     if cells[5] != "unknown" { tested_rows.push(cells[..4] + cells[5..]) }
   }
 
-  by_hand = report_on(converted, "top_tvd_m,bottom_tvd_m", "")
+  by_hand = report_on(converted, :cores)
   expect tested_rows == table_cells(by_hand).filter(cells => cells[4] != "unknown")
 
   paragraphs = report.split_text("\n\n").list()
@@ -211,11 +196,7 @@ fn checked_report(survey: Survey) -> Text {
 test "the report is that of tests converted by hand, with each layer and run of core"
     with scenarios {
   set_time_limit(120s)
-  scenarios.run(main.main, autostart: false, () => {
-    write_table("s", "tvd_m,vertical_mpa,max_horizontal_mpa,min_horizontal_mpa,max_azimuth_deg", [
-      "0,0,0,0,40", "2000,46,38,32,40",
-    ])
-    write_table("w", "tvd_m,pressure_mpa", ["0,0", "2000,20"])
+  with_site(() => {
     var rng = random.new(8)
     reports = List.filled_by(300, _ => checked_report(random_survey(edit rng)))
     phrases = ["Core to test", "Tests not used", "  safe  ", "  unsafe  ", "  -  "]

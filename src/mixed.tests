@@ -1,62 +1,20 @@
 // Reports with --mix. The whole ones are as those who asked for it wrote them out.
-import server/scenarios { run_command, write_file }
-import ./main
-
-const core_names = "top_tvd_m,bottom_tvd_m,ucs_mpa,tensile_mpa,friction_deg,poisson\n"
-const old_core_names = "top_md_m,bottom_md_m,ucs_mpa,tensile_mpa,friction_deg,poisson\n"
-const layer_names = "name,old_top_md_m,old_bottom_md_m,new_top_tvd_m,new_bottom_tvd_m\n"
-const stress_names = "tvd_m,vertical_mpa,max_horizontal_mpa,min_horizontal_mpa,max_azimuth_deg\n"
-const water_names = "tvd_m,pressure_mpa\n"
-const path_names = "md_m,inclination_deg,azimuth_deg\n"
+import server/scenarios
+import ./command/harness { report_with, with_example, with_site, write_table }
 
 // 300 m of one rock.
-fn with_upright_hole(scene: fn()) {
-  scenarios.run(main.main, autostart: false, () => {
-    write_file("c", core_names + "0,300,40,3,30,0.25")
-    write_file("s", stress_names + "0,0,0,0,0\n3000,69,60,51,0")
-    write_file("w", water_names + "0,0\n3000,29.42")
-    write_file("p", path_names + "0,0,0\n300,0,0")
+fn with_shallow_site(scene: fn()) {
+  with_site(() => {
+    write_table(:cores, "0,300,40,3,30,0.25")
+    write_table(:stresses, "0,0,0,0,0\n3000,69,60,51,0")
+    write_table(:water, "0,0\n3000,29.42")
+    write_table(:path, "0,0,0\n300,0,0")
     scene()
   })
-}
-
-// Two sections, whose ranges are 1225 to 1395 and 1717 to 2469.
-fn with_slanted_hole(scene: fn()) {
-  scenarios.run(main.main, autostart: false, () => {
-    write_file(
-      "c",
-      core_names + """
-        40,420,14,0.5,32,0.25
-        420,900,12,1.2,24,0.32
-        900,1180,70,5,38,0.28
-        1250,1600,14,2.5,20,0.34
-        1600,1900,42,3,35,0.22
-        """,
-    )
-    write_file(
-      "s",
-      stress_names + """
-        0,0,0,0,40
-        900,19.8,16.2,12.6,40
-        1250,28.2,23.5,19.4,45
-        1250,28.2,26.5,24,45
-        1900,44,41,37,50
-        """,
-    )
-    write_file("w", water_names + "0,0\n1250,12.5\n1250,17.5\n1900,27")
-    write_file("p", path_names + "0,0,0\n500,0,0\n1100,40,120\n2050,45,130")
-    scene()
-  })
-}
-
-fn report_with(options: Str) -> Text {
-  result = run_command("--cores c --stresses s --water w --path p {options}")
-  expect result.exit_code == 0 and result.stderr == ""
-  result.stdout
 }
 
 test "each 100 m has its exact range, and the section's density is rounded" with scenarios {
-  with_upright_hole(() => {
+  with_shallow_site(() => {
     expect report_with("--step 100 --mix 10") == """
       Depths are in metres along the hole. Densities are in kg/m3, with a margin of 30.
 
@@ -75,7 +33,7 @@ test "each 100 m has its exact range, and the section's density is rounded" with
 }
 
 test "each section is rounded, whether it's safe or unknown" with scenarios {
-  with_slanted_hole(() => {
+  with_example(() => {
     expect report_with("--step 500 --mix 50") == """
       Depths are in metres along the hole. Densities are in kg/m3, with a margin of 30.
 
@@ -105,7 +63,7 @@ test "each section is rounded, whether it's safe or unknown" with scenarios {
 }
 
 test "a density that's already a multiple stays as it is" with scenarios {
-  with_slanted_hole(() => {
+  with_example(() => {
     expect report_with("--step 5000 --mix 25") == """
       Depths are in metres along the hole. Densities are in kg/m3, with a margin of 30.
 
@@ -131,8 +89,8 @@ test "a density that's already a multiple stays as it is" with scenarios {
 }
 
 test "water's density is rounded too" with scenarios {
-  with_upright_hole(() => {
-    write_file("w", water_names + "0,0\n3000,0")
+  with_shallow_site(() => {
+    write_table(:water, "0,0\n3000,0")
     expect report_with("--step 1000 --jointed --mix 30") == """
       Depths are in metres along the hole. Densities are in kg/m3, with a margin of 30.
 
@@ -149,9 +107,9 @@ test "water's density is rounded too" with scenarios {
 }
 
 test "a section with no density still gets none" with scenarios {
-  with_upright_hole(() => {
-    write_file("c", core_names + "0,400,40,3,30,0.25\n400,450,1,0,5,0.3")
-    write_file("p", path_names + "0,0,0\n600,0,0")
+  with_shallow_site(() => {
+    write_table(:cores, "0,400,40,3,30,0.25\n400,450,1,0,5,0.3")
+    write_table(:path, "0,0,0\n600,0,0")
     expect report_with("--step 1000 --mix 100") == """
       Depths are in metres along the hole. Densities are in kg/m3, with a margin of 30.
 
@@ -176,11 +134,11 @@ test "a section with no density still gets none" with scenarios {
 }
 
 test "a density is rounded with --layers" with scenarios {
-  with_upright_hole(() => {
-    write_file("c", old_core_names + "0,200,40,3,30,0.25\n200,350,8,1,22,0.33\n380,500,8,1,22,0.33")
-    write_file("p", path_names + "0,0,0\n600,0,0")
-    write_file("l", layer_names + "sandstone,0,200,0,150\nshale,200,500,150,600")
-    expect report_with("--layers l --step 1000 --mix 20") == """
+  with_shallow_site(() => {
+    write_table(:old_cores, "0,200,40,3,30,0.25\n200,350,8,1,22,0.33\n380,500,8,1,22,0.33")
+    write_table(:path, "0,0,0\n600,0,0")
+    write_table(:layers, "sandstone,0,200,0,150\nshale,200,500,150,600")
+    expect report_with("--layers layers.csv --step 1000 --mix 20") == """
       Depths are in metres along the hole. Densities are in kg/m3, with a margin of 30.
 
       Section    From      To  To (vertical)  Layer      Status   Range      Lower limit            Upper limit
@@ -201,9 +159,9 @@ test "a density is rounded with --layers" with scenarios {
 }
 
 test "a density that would be too heavy for the rock stays exact, with a warning" with scenarios {
-  with_slanted_hole(() => {
+  with_example(() => {
     expect report_with("--mix 200")
-      == report_with("")
+      == report_with()
         .replace(
           "132.82 m of it has no strength test.",
           "132.82 m of it has no strength test. The density isn't rounded, since the next multiple of 200 is too heavy.",
@@ -213,7 +171,7 @@ test "a density that would be too heavy for the rock stays exact, with a warning
 }
 
 test "a density is never rounded past the heaviest fluid" with scenarios {
-  with_upright_hole(() => {
+  with_shallow_site(() => {
     expect report_with("--mix 50 --heaviest 1050").contains("safe. Recommended density 1050.\n")
     expect report_with("--mix 50 --heaviest 1049").contains(
       "safe. Recommended density 1031. The density isn't rounded, since the next multiple of 50 is too heavy.\n"

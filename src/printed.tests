@@ -1,54 +1,45 @@
 // Runs the real main on the tables of random sites, and reads its report back.
 import random
-import server/scenarios { run_command, write_file }
+import server/scenarios
+import ./command/harness { in_metres, report_with, with_site, write_table }
 import ./intervals { Interval, assess }
 import ./lining { Section }
-import ./main
 import ./trials { Trial, deep_trial }
 import ./window { Limit }
 
-// The program has its own way to write a depth, which this doesn't share.
-fn in_metres(depth: Int) -> Text { (F64(depth) / 100.0).to_fixed(2) }
-
-fn write_table(name: Str, columns: Str, rows: [Text]) {
-  write_file(name, "{columns}\n{rows.join("\n")}\n")
-}
-
 fn printed_report(trial: Trial, mix: Int) -> Text {
   write_table(
-    "c",
-    "top_tvd_m,bottom_tvd_m,ucs_mpa,tensile_mpa,friction_deg,poisson",
-    trial.site.tests.map(core => {
-      rock = core.strength
-      "{in_metres(core.top)},{in_metres(core.bottom)},{rock.compressive},{rock.tensile},{rock.friction},{rock.poisson}"
-    }),
+    :cores,
+    trial.site.tests
+      .map(core => {
+        rock = core.strength
+        "{in_metres(core.top)},{in_metres(core.bottom)},{rock.compressive},{rock.tensile},{rock.friction},{rock.poisson}"
+      })
+      .join("\n"),
   )
   write_table(
-    "s",
-    "tvd_m,vertical_mpa,max_horizontal_mpa,min_horizontal_mpa,max_azimuth_deg",
-    trial.site.stresses.readings.map(row => {
-      ground = row.value
-      "{in_metres(row.depth)},{ground.vertical},{ground.max_horizontal},{ground.min_horizontal},{ground.azimuth}"
-    }),
+    :stresses,
+    trial.site.stresses.readings
+      .map(row => {
+        ground = row.value
+        "{in_metres(row.depth)},{ground.vertical},{ground.max_horizontal},{ground.min_horizontal},{ground.azimuth}"
+      })
+      .join("\n"),
   )
   write_table(
-    "w",
-    "tvd_m,pressure_mpa",
-    trial.site.water.readings.map(row => "{in_metres(row.depth)},{row.value}"),
+    :water,
+    trial.site.water.readings.map(row => "{in_metres(row.depth)},{row.value}").join("\n"),
   )
   write_table(
-    "p",
-    "md_m,inclination_deg,azimuth_deg",
-    trial.stations.map(row => "{in_metres(row.depth)},{row.inclination},{row.azimuth}"),
+    :path,
+    trial.stations.map(row => "{in_metres(row.depth)},{row.inclination},{row.azimuth}").join("\n"),
   )
 
   settings = trial.settings
   options = "--step {trial.step} --margin {settings.margin} --heaviest {settings.heaviest}"
     + (if settings.is_jointed { " --jointed" } else { "" })
     + (if mix > 1 { " --mix {mix}" } else { "" })
-  result = run_command("--cores c --stresses s --water w --path p {options}")
-  expect result.exit_code == 0 and result.stderr == ""
-  result.stdout
+  report_with(options)
 }
 
 fn expect_row(line: Str, number: Int, interval: Interval, trial: Trial) {
@@ -217,7 +208,7 @@ const phrases: List<Text> = [
 
 test "the report has each interval, range, lining and density that was worked out" with scenarios {
   set_time_limit(120s)
-  scenarios.run(main.main, autostart: false, () => {
+  with_site(() => {
     var rng = random.new(4), reports = List<Text>()
     for i in 0..30 {
       var trial = deep_trial(edit rng)
