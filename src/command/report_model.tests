@@ -1,11 +1,11 @@
 // Runs the real main on the tables of random sites, and reads its report back.
 import random
 import server/scenarios
-import ./command/harness { in_metres, report_with, with_site, write_table }
-import ./intervals { Interval, assess }
-import ./lining { Section }
-import ./trials { Trial, deep_trial }
-import ./window { Limit }
+import ./harness { in_metres, report_with, with_site, write_table }
+import ../intervals { Interval, assess }
+import ../lining { Section }
+import ../trials { Trial, deep_trial }
+import ../window { Limit }
 
 fn printed_report(trial: Trial, mix: Int) -> Text {
   write_table(

@@ -2,9 +2,9 @@
 // looks at every centimetre. It shares only the planned hole's geometry with the program.
 import random
 import server/scenarios
-import ./command/harness { in_metres, report_with, with_site, write_table }
-import ./hole { Hole, Station }
-import ./tables { TableKind }
+import ./harness { in_metres, report_with, with_site, write_table }
+import ../hole { Hole, Station }
+import ../tables { TableKind }
 
 data Span { top: Int, bottom: Int }
 data ModelRow { name: Text, from: Span?, to: Span? }

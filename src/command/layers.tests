@@ -1,6 +1,7 @@
-// Whole reports with --layers, as the geologists who asked for it wrote them out.
+// Following the old hole's layers, with --layers and --old-path.
 import server/scenarios
-import ./command/harness { report_with, with_site, write_table }
+import ./harness { refused, report_with, run_with, with_site, with_textbook_site, write_table }
+import ../tables { TableKind }
 
 test "both holes may be slanted" with scenarios {
   with_site(() => {
@@ -229,5 +230,74 @@ test "a name can't send an escape to the terminal" with scenarios {
     write_table(:layers, "gr\u{e8}s\u{1b}[2J,0,9,0,9")
     write_table(:path, "0,0,0\n9,0,0")
     expect report_with("--layers layers.csv").count("gr\u{e8}s\u{fffd}[2J") == 2
+  })
+}
+
+// The same rock, which the old hole met in its first 500 m.
+fn with_layers(scene: fn()) {
+  with_textbook_site(() => {
+    write_table(:old_cores, "0,500,30,1,30,0.25")
+    write_table(:layers, "shale,0,500,0,2000")
+    write_table(:old_path, "0,0,0\n500,60,0")
+    scene()
+  })
+}
+
+test "a carried test is judged under the new site's stresses and water" with scenarios {
+  with_layers(() => {
+    expect report_with("--step 2000 --layers layers.csv {each("", "--old-path old-path.csv")}")
+      .contains(" 1433-2060 ")
+  })
+}
+
+test "the old path decides how much of a layer a test stands for" with scenarios {
+  with_layers(() => {
+    write_table(:old_cores, "0,250,30,1,30,0.25")
+    expect report_with("--step 2000 --layers layers.csv")
+      .contains("since 1000.00 m has no strength test")
+    expect report_with("--step 2000 --layers layers.csv --old-path old-path.csv")
+      .contains("since 845.30 m has no strength test")
+  })
+}
+
+test "a bad table of the old hole is refused with its file and line" with scenarios {
+  with_layers(() => {
+    (kind, rows, message) = each(
+      (TableKind.cores, "", "the first row has to name top_md_m, bottom_md_m"),
+      (
+        TableKind.old_cores,
+        "5,5,30,1,30,0.25",
+        "bottom_md_m must be deeper than top_md_m, on line 2",
+      ),
+      (
+        TableKind.old_cores,
+        "0,9,30,1,30,0.25\n9,500.01,30,1,30,0.25",
+        "this goes beyond the end of the old path, on line 3",
+      ),
+      (
+        TableKind.layers,
+        "shale,0,500.01,0,2000",
+        "this goes beyond the end of the old path, on line 2",
+      ),
+      (
+        TableKind.layers,
+        "sandstone,0,300,0,320\nlimestone,300,500,319.99,650",
+        "this overlaps line 2 at the new site, on line 3",
+      ),
+      (
+        TableKind.layers,
+        "sandstone,0,300,0,320\nlimestone,290,500,320,650",
+        "this overlaps line 2 in the old hole, and has another name, on line 3",
+      ),
+      (
+        TableKind.old_path,
+        "0,0,0\n300,0,0\n700,90,45",
+        "the old hole must be inclined at less than 90 degrees, on line 4",
+      ),
+      (TableKind.old_path, "5,0,0\n700,0,0", "the first station must be at depth 0, on line 2"),
+    )
+    write_table(kind, rows)
+    expect run_with("--layers layers.csv --old-path old-path.csv")
+      == refused("{kind.file}: {message}")
   })
 }

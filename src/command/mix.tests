@@ -1,6 +1,6 @@
-// Reports with --mix. The whole ones are as those who asked for it wrote them out.
+// Rounding the recommended densities, with --mix.
 import server/scenarios
-import ./command/harness { report_with, with_example, with_site, write_table }
+import ./harness { report_with, with_example, with_site, write_table }
 
 // 300 m of one rock.
 fn with_shallow_site(scene: fn()) {
