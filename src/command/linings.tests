@@ -74,3 +74,61 @@ test "a rise over five metres takes no more linings than it must" with scenarios
       """
   })
 }
+
+test "a step to lower stresses takes a lining, and the fluid below it may be lighter"
+    with scenarios {
+  with_site(() => {
+    write_table(:cores, "0,500,60,2,35,0.25\n500,1000,90,0,35,0.25")
+    write_table(:stresses, "0,0,0,0,0\n500,12,11.5,11,0\n500,12,5.5,5.2,0\n1000,24,11,10.4,0")
+    write_table(:water, "0,0\n500,8.2\n500,2.6\n1000,5.2")
+    expect report_with("--step 1000") == """
+      Depths are in metres along the hole. Densities are in kg/m3, with a margin of 30.
+
+      Section    From       To  To (vertical)  Status  Range      Lower limit            Upper limit
+            1    0.00   500.00         500.00  safe    1703-2500  water inflow 8.20 MPa  heaviest fluid
+            2  500.00  1000.00        1000.00  safe    561-1499   water inflow 5.20 MPa  fracture 15.00 MPa
+
+      Section 1, 0.00 to 500.00 m: safe. Recommended density 1703.
+        It needs at least 1703 (water inflow at 499.99 m) and at most 2500 (heaviest fluid).
+      Steel lining to 500.00 m: the rock below takes at most 1499, and the rock above needs at least 1703.
+      Section 2, 500.00 to 1000.00 m: safe. Recommended density 1000.
+        It needs at least 561 (water inflow at 999.99 m) and at most 1499 (fracture at 999.99 m).
+
+      Verdict: safe, with 1 lining.
+
+      """
+  })
+}
+
+test "where the range all but closes, a section may be centimetres long" with scenarios {
+  with_site(() => {
+    write_table(:cores, "0,200,60,3,30,0.25")
+    write_table(:stresses, "0,0,0,0,0\n100,2,2,2,0\n100,2,1,1,0\n101,1,2,2,0")
+    write_table(:water, "0,0\n100,1.4\n101,1.4")
+    write_table(:path, "0,0,0\n101,0,0")
+    expect report_with("--step 1000 --margin 0 --jointed") == """
+      Depths are in metres along the hole. Densities are in kg/m3, with a margin of 0.
+
+      Section    From      To  To (vertical)  Status  Range      Lower limit            Upper limit
+            1    0.00  100.00         100.00  safe    1428-2039  water inflow 1.40 MPa  joints opening 2.00 MPa
+            2  100.00  100.40         100.40  unsafe  none       water inflow 1.40 MPa  joints opening 1.00 MPa
+            3  100.40  100.60         100.60  safe    1422-1424  water inflow 1.40 MPa  joints opening 1.41 MPa
+            4  100.60  101.00         101.00  unsafe  none       water inflow 1.40 MPa  joints opening 1.00 MPa
+
+      Section 1, 0.00 to 100.00 m: safe. Recommended density 1428.
+        It needs at least 1428 (water inflow at 99.99 m) and at most 2039 (joints opening at 99.99 m).
+      Steel lining to 100.00 m: it sets apart rock that no density suits.
+      Section 2, 100.00 to 100.40 m: unsafe. No density is recommended.
+        It needs at least 1428 (water inflow at 100.00 m) and at most 1024 (joints opening at 100.00 m).
+      Steel lining to 100.40 m: it sets apart rock that no density suits.
+      Section 3, 100.40 to 100.60 m: safe. Recommended density 1422.
+        It needs at least 1422 (water inflow at 100.40 m) and at most 1424 (joints opening at 100.59 m).
+      Steel lining to 100.60 m: it sets apart rock that no density suits.
+      Section 4, 100.60 to 101.00 m: unsafe. No density is recommended.
+        It needs at least 1420 (water inflow at 100.60 m) and at most 1014 (joints opening at 100.99 m).
+
+      Verdict: unsafe. No density suits 0.80 m of the hole.
+
+      """
+  })
+}

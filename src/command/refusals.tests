@@ -95,3 +95,29 @@ test "a note may have a line break and fewer commas than a row" with scenarios {
       """
   })
 }
+
+test "water that ends within a metre is refused at that centimetre" with scenarios {
+  with_site(() => {
+    write_table(:water, "0,0\n500.2,5")
+    expect run_with() == refused(
+      "water.csv: its depths don't cover the tested rock just below 500.20 m vertical, which is 500.20 m along the hole"
+    )
+  })
+}
+
+test "three ditto marks side by side are refused" with scenarios {
+  with_site(() => {
+    write_file(
+      "cores.csv",
+      "{TableKind.cores.heading},rock,lab,note\n" + """
+        0,2000,30,3,35,0.25,sandstone,A,grey
+        100,200,30,3,35,0.25,",","
+        400,500,2,0.1,15,0.35,",","
+
+        """,
+    )
+    expect run_with() == refused(
+      "cores.csv: a quoted cell seems to hold another row, as ditto marks (\") would make it, on line 3"
+    )
+  })
+}

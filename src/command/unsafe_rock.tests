@@ -36,3 +36,30 @@ test "only the centimetres that no density suits are unsafe" with scenarios {
       """
   })
 }
+
+test "a layer that no pressure holds is set apart from the safe rock round it" with scenarios {
+  with_site(() => {
+    write_table(:cores, "0,2000,30,3,35,0.25\n200,210,0,0,0,0.25")
+    write_table(:path, "0,45,130\n400,45,130")
+    expect report_with("--step 1000") == """
+      Depths are in metres along the hole. Densities are in kg/m3, with a margin of 30.
+
+      Section    From      To  To (vertical)  Status  Range      Lower limit               Upper limit
+            1    0.00  282.84         200.00  safe    1050-2500  water inflow 2.00 MPa     heaviest fluid
+            2  282.84  296.98         210.00  unsafe  none       collapse at any pressure  shear by the fluid at any pressure
+            3  296.98  400.00         282.84  safe    1050-2500  water inflow 2.83 MPa     heaviest fluid
+
+      Section 1, 0.00 to 282.84 m: safe. Recommended density 1050.
+        It needs at least 1050 (water inflow at 282.83 m) and at most 2500 (heaviest fluid).
+      Steel lining to 282.84 m: it sets apart rock that no density suits.
+      Section 2, 282.84 to 296.98 m: unsafe. No density is recommended.
+        No pressure avoids collapse at 296.97 m.
+      Steel lining to 296.98 m: it sets apart rock that no density suits.
+      Section 3, 296.98 to 400.00 m: safe. Recommended density 1050.
+        It needs at least 1050 (water inflow at 399.99 m) and at most 2500 (heaviest fluid).
+
+      Verdict: unsafe. No density suits 14.14 m of the hole.
+
+      """
+  })
+}

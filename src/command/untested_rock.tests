@@ -91,3 +91,68 @@ test "a section with no density has no warning" with scenarios {
     expect crack_limits() == []
   })
 }
+
+test "a density that couldn't be rounded has its warning too" with scenarios {
+  with_site(() => {
+    write_table(:cores, "100,2000,30,3,35,0.25")
+    write_table(:stresses, "0,0,0,0,40\n100,2.3,1.2,1,40\n100,2.3,1.9,1.6,40\n2000,46,38,32,40")
+    write_table(:path, "0,0,0\n600,0,0")
+    expect report_with("--step 1000 --mix 100 --heaviest 1080") == """
+      Depths are in metres along the hole. Densities are in kg/m3, with a margin of 30.
+
+      Section    From      To  To (vertical)  Status   Range      Lower limit            Upper limit
+            1    0.00  100.00         100.00  unknown  ?          no strength test
+            1  100.00  600.00         600.00  safe     1050-1080  water inflow 6.00 MPa  heaviest fluid
+
+      Section 1, 0.00 to 600.00 m: unknown. Recommended density 1050. 100.00 m of it has no strength test. The density isn't rounded, since the next multiple of 100 is too heavy.
+        It needs at least 1050 (water inflow at 599.99 m) and at most 1080 (heaviest fluid).
+        Its untested rock may crack, since the least ground stress there allows at most 989.
+
+      Verdict: unknown, since 100.00 m has no strength test. What is known takes 0 linings.
+
+      """
+  })
+}
+
+test "with no tests and no water, only the fluid's own limits are left" with scenarios {
+  with_site(() => {
+    write_table(:cores)
+    write_table(:water)
+    write_table(:path, "0,0,0\n120,0,0")
+    expect report_with() == """
+      Depths are in metres along the hole. Densities are in kg/m3, with a margin of 30.
+
+      Section    From      To  To (vertical)  Status   Range  Lower limit       Upper limit
+            1    0.00   50.00          50.00  unknown  ?      no strength test
+            1   50.00  100.00         100.00  unknown  ?      no strength test
+            1  100.00  120.00         120.00  unknown  ?      no strength test
+
+      Section 1, 0.00 to 120.00 m: unknown. No density is recommended. 120.00 m of it has no strength test.
+        It needs at least 0 (empty hole) and at most 2500 (heaviest fluid).
+
+      Verdict: unknown, since 120.00 m has no strength test. What is known takes 0 linings.
+
+      """
+  })
+}
+
+test "a hole that dips below its tests and rises again is unknown in between" with scenarios {
+  with_site(() => {
+    write_table(:cores, "0,400,30,3,35,0.25")
+    write_table(:path, "0,0,0\n1250,150,40")
+    expect report_with("--step 2000") == """
+      Depths are in metres along the hole. Densities are in kg/m3, with a margin of 30.
+
+      Section     From       To  To (vertical)  Status   Range      Lower limit            Upper limit
+            1     0.00   474.20         400.00  safe     1050-2385  water inflow 4.00 MPa  fracture 9.48 MPa
+            1   474.20  1025.80         400.00  unknown  ?          no strength test
+            1  1025.80  1250.00         238.73  safe     1050-2385  water inflow 2.39 MPa  fracture 9.48 MPa
+
+      Section 1, 0.00 to 1250.00 m: unknown. Recommended density 1050. 551.60 m of it has no strength test.
+        It needs at least 1050 (water inflow at 1249.99 m) and at most 2385 (fracture at 1025.80 m).
+
+      Verdict: unknown, since 551.60 m has no strength test. What is known takes 0 linings.
+
+      """
+  })
+}
