@@ -1,15 +1,15 @@
 // Divides the hole into intervals, and finds the range of densities for each.
-import ./cores { Layer, is_tested }
+import ./cores { Zone, is_tested }
 import ./profile
 import ./site { Settings, Site, Unjudged }
 import ./units { Band, Depth, underground }
 import ./window { Window, unlimited }
 
-// The hole from the measured depth `top` down to `bottom`, which stays in one layer.
+// The hole from the measured depth `top` down to `bottom`, which stays in one zone.
 pub data Interval {
   top: Depth,
   bottom: Depth,
-  layer: Band,
+  band: Band,        // The levels of its zone.
   bed: Int? = none,  // Its position among the site's beds.
   is_tested: Bool,
   window: Window,
@@ -106,7 +106,7 @@ pub spec fn writes_off_no_more(site: Site, settings: Settings, interval: Interva
   }
 }
 
-// Intervals end at each edge of a layer or a bed, at each multiple of `step`, and where the range
+// Intervals end at each edge of a zone or a bed, at each multiple of `step`, and where the range
 // of the unlined hole runs out. Linings go between intervals, so that last rule keeps `step` from
 // moving them.
 pub fn assess(site: Site, settings: Settings, step: Step) -> List<Interval> {
@@ -137,7 +137,7 @@ pub fn assess(site: Site, settings: Settings, step: Step) -> List<Interval> {
 
   claim if fails Unjudged(unjudged) { site.has_problem(unjudged) }
 
-  layers = cores.layers_in(underground, site.tests)
+  zones = cores.zones_in(underground, site.tests)
   var intervals = List<Interval>(), top: Depth = 0
   var unlined = Window.of_fluids(settings.heaviest)
   while top < site.hole.planned_depth {
@@ -147,7 +147,7 @@ pub fn assess(site: Site, settings: Settings, step: Step) -> List<Interval> {
         and last.window.is_empty() == unlined.is_empty()
     }
 
-    part = next_part(site, layers, top, unlined, settings)
+    part = next_part(site, zones, top, unlined, settings)
     if unlined.can_join(part.window) {
       unlined = unlined.overlap(part.window)
       add(edit intervals, part, step)
@@ -173,7 +173,7 @@ fn add(edit intervals: List<Interval>, part: Interval, step: Step) {
 
 fn can_extend(last: Interval, part: Interval, step: Step) -> Bool {
   part.top % (step * 100) != 0
-    and part.layer == last.layer
+    and part.band == last.band
     and part.bed == last.bed
     and part.is_tested == last.is_tested
 }
@@ -187,16 +187,16 @@ spec fn is_sound(site: Site, settings: Settings, interval: Interval) -> Bool {
     and is_widest(site, settings, interval)
 }
 
-// Returns the rest of this metre of the layer, or as much of it as belongs in one section.
+// Returns the rest of this metre of the zone, or as much of it as belongs in one section.
 // `unlined` is the range of the section above.
 fn next_part(
   site: Site,
-  layers: [Layer],
+  zones: [Zone],
   top: Depth,
   unlined: Window,
   settings: Settings,
 ) -> Interval {
-  proved require cores.divides(layers, underground, site.tests)
+  proved require cores.divides(zones, underground, site.tests)
   proved require top < site.hole.planned_depth
   claim if succeeds { top == result.top < result.bottom <= site.hole.planned_depth }
   claim if succeeds { is_sound(site, settings, result) }
@@ -212,22 +212,22 @@ fn next_part(
   claim if fails Unjudged(unjudged) { site.has_problem(unjudged) }
 
   next_metre = min(top + 100 - top % 100, site.hole.planned_depth)
-  whole = assess_part(site, layers, top, next_metre, settings) catch e {
+  whole = assess_part(site, zones, top, next_metre, settings) catch e {
     // The shallowest problem is the one to name.
-    for depth in top..e.depth { _ = assess_part(site, layers, depth, depth + 1, settings) }
+    for depth in top..e.depth { _ = assess_part(site, zones, depth, depth + 1, settings) }
     fail e
   }
 
   if unlined.meets(whole.window) { return whole }
   if whole.window.is_empty() {
-    bottom = unsafe_bottom(site, layers, top, whole.bottom, whole.window, settings)
+    bottom = unsafe_bottom(site, zones, top, whole.bottom, whole.window, settings)
     if bottom == whole.bottom { return whole }
-    if bottom > top { return assess_part(site, layers, top, bottom, settings) }
+    if bottom > top { return assess_part(site, zones, top, bottom, settings) }
   }
 
   // The first centimetre stays in the section above if it can. Then this finds, by halving, how
   // many more can go with it.
-  var part = assess_part(site, layers, top, top + 1, settings)
+  var part = assess_part(site, zones, top, top + 1, settings)
   prove every density: Int {
     part.window.has(density) or site.rules_out(top, settings, density)
   }
@@ -242,7 +242,7 @@ fn next_part(
       and top == part.top < part.bottom <= whole.bottom
 
     middle = (fits + too_deep) / 2
-    longer = assess_part(site, layers, top, middle, settings)
+    longer = assess_part(site, zones, top, middle, settings)
     if room.meets(longer.window) {
       part = longer
       fits = middle
@@ -258,13 +258,13 @@ fn next_part(
 // between two that are unsafe, so each has to be looked at.
 fn unsafe_bottom(
   site: Site,
-  layers: [Layer],
+  zones: [Zone],
   top: Depth,
   limit: Depth,
   nearby: Window,
   settings: Settings,
 ) -> Depth {
-  proved require cores.divides(layers, underground, site.tests)
+  proved require cores.divides(zones, underground, site.tests)
   proved require top <= limit <= site.hole.planned_depth
   claim if succeeds { top <= result <= limit }
   claim if succeeds {
@@ -276,20 +276,16 @@ fn unsafe_bottom(
   claim if fails Unjudged(unjudged) { site.has_problem(unjudged) }
 
   if top == limit { return limit }
-  layer = cores.layer_at(layers, site.hole.level_at(top))
-  if site.is_plainly_unsafe(top, layer, settings, nearby) {
-    return unsafe_bottom(site, layers, top + 1, limit, nearby, settings)
+  zone = cores.zone_at(zones, site.hole.level_at(top))
+  if site.is_plainly_unsafe(top, zone, settings, nearby) {
+    return unsafe_bottom(site, zones, top + 1, limit, nearby, settings)
   }
 
-  window = site.window_at(top, layer, settings)
-  if window.is_empty() {
-    unsafe_bottom(site, layers, top + 1, limit, window, settings)
-  } else {
-    top
-  }
+  window = site.window_at(top, zone, settings)
+  if window.is_empty() { unsafe_bottom(site, zones, top + 1, limit, window, settings) } else { top }
 }
 
-// Judges the stretches from `top` down to `limit`, or to the edge of a layer or a bed if that comes
+// Judges the stretches from `top` down to `limit`, or to the edge of a zone or a bed if that comes
 // first. The deepest is judged first, so that the others only need a search where they're worse.
 //
 // A stretch is short enough to be judged by its first and last centimetres. If nothing turns,
@@ -298,12 +294,12 @@ fn unsafe_bottom(
 // turns little, and never goes deeper or shallower than its ends.
 fn assess_part(
   site: Site,
-  layers: [Layer],
+  zones: [Zone],
   top: Depth,
   limit: Depth,
   settings: Settings,
 ) -> Interval {
-  proved require cores.divides(layers, underground, site.tests)
+  proved require cores.divides(zones, underground, site.tests)
   proved require top < limit <= site.hole.planned_depth
   claim if succeeds { top == result.top < result.bottom <= limit }
   claim if succeeds { is_marked_truly(site, result) }
@@ -314,24 +310,24 @@ fn assess_part(
   claim if fails Unjudged(unjudged) { site.has_problem(unjudged) }
 
   level = site.hole.level_at(top)
-  layer = cores.layer_at(layers, level)
-  band = layer.band.overlap(site.bed_band_at(level))
+  zone = cores.zone_at(zones, level)
+  band = zone.band.overlap(site.bed_band_at(level))
   end = stretch_bottom(site, top, limit, band)
   rest: Interval? = if end < limit and band.has(site.hole.level_at(end)) {
-    assess_part(site, layers, end, limit, settings)
+    assess_part(site, zones, end, limit, settings)
   } else {
     none
   }
 
   deeper = rest?.window else unlimited
-  var window = site.window_at(end - 1, layer, settings, deeper)
-  if top < end - 1 { window = site.window_at(top, layer, settings, window) }
+  var window = site.window_at(end - 1, zone, settings, deeper)
+  if top < end - 1 { window = site.window_at(top, zone, settings, window) }
   part = Interval {
     top,
     bottom: rest?.bottom else end,
-    layer: layer.band,
+    band: zone.band,
     bed: site.bed_at(level),
-    is_tested: not layer.tests.is_empty(),
+    is_tested: not zone.tests.is_empty(),
     window,
   }
 
@@ -379,19 +375,19 @@ proof fn judges_stretch(site: Site, settings: Settings, part: Interval, last: De
   }
 }
 
-fn stretch_bottom(site: Site, top: Depth, limit: Depth, layer: Band) -> Depth {
+fn stretch_bottom(site: Site, top: Depth, limit: Depth, within: Band) -> Depth {
   proved require top < limit <= site.hole.planned_depth
   claim top < result <= limit
   claim result <= site.hole.leg_at(top).bottom and result - top <= 100
   claim site.hole.is_descending_at(top) == site.hole.is_descending_at(result - 1)
   claim every depth in top..result {
-    (depth == top or layer.has(site.hole.level_at(depth)))
+    (depth == top or within.has(site.hole.level_at(depth)))
       and site.stresses.is_even_between(site.hole.level_at(top), site.hole.level_at(depth))
       and site.water.is_even_between(site.hole.level_at(top), site.hole.level_at(depth))
   }
 
   level = site.hole.level_at(top)
-  band = layer.overlap(site.stresses.band_at(level)).overlap(site.water.band_at(level))
+  band = within.overlap(site.stresses.band_at(level)).overlap(site.water.band_at(level))
   farthest = min(top + longest_stretch(site, top, level), limit)
   var bottom = top + 1
   while bottom < farthest and band.has(site.hole.level_at(bottom)) { bottom += 1 }

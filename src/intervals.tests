@@ -133,7 +133,7 @@ test "intervals end at each bed's edge, though the tests and the name are the sa
 fn plain_window(trial: Trial, interval: Interval) -> Window {
   var window = Window.of_fluids(trial.settings.heaviest), top = interval.top
   while top < interval.bottom {
-    bottom = stretch_bottom(trial.site, top, interval.bottom, interval.layer)
+    bottom = stretch_bottom(trial.site, top, interval.bottom, interval.band)
     window = window.overlap(trial.plain_window_at(top)).overlap(trial.plain_window_at(bottom - 1))
     top = bottom
   }

@@ -7,7 +7,7 @@ fn interval(low: Int, high: Int, is_tested: Bool = true) -> Interval {
     high: Limit { density: high, cause: :fracture },
   }
 
-  Interval { top: 0, bottom: 1, layer: underground, is_tested, window }
+  Interval { top: 0, bottom: 1, band: underground, is_tested, window }
 }
 
 fn outline(intervals: [Interval], mix: Mix = 1) -> Text {

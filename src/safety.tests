@@ -1,6 +1,6 @@
 // Sets the ranges of random winding holes against the model of the wall.
 import random
-import ./cores { layer_at, layers_in }
+import ./cores { zone_at, zones_in }
 import ./intervals { Interval, assess }
 import ./lining
 import ./trials { Trial, deep_trial, jagged_trial, short_trial }
@@ -91,11 +91,11 @@ test "in a deep hole, a range keeps its margin across steps and joints, and each
 // Returns the densities in the window that suit every centimetre from `top` to `bottom`.
 fn narrowed(trial: Trial, window: Window, top: Int, bottom: Int) -> Window {
   Trial { site, settings, .. } = trial
-  layers = layers_in(underground, site.tests)
+  zones = zones_in(underground, site.tests)
   var left = window
   for depth in max(top, 0)..min(bottom, site.hole.planned_depth) {
-    layer = layer_at(layers, site.hole.level_at(depth))
-    left = left.overlap(site.window_at(depth, layer, settings))
+    zone = zone_at(zones, site.hole.level_at(depth))
+    left = left.overlap(site.window_at(depth, zone, settings))
   }
 
   left

@@ -1,6 +1,6 @@
 // All that's known of the hole and the ground, and the densities that suit one centimetre of it.
 import ./carry { Correlation }
-import ./cores { CoreTest, Layer, is_tested }
+import ./cores { CoreTest, Zone, is_tested }
 import ./hole { Hole }
 import ./profile { Profile }
 import ./stress { GroundStress, HoleStress }
@@ -49,7 +49,7 @@ pub spec fn Site.has_readings_for(self, level: Int) -> Bool {
 pub spec fn Site.is_alike(self, level: Int, other: Int) -> Bool {
   @stresses.is_even_between(level, other)
     and @water.is_even_between(level, other)
-    and cores.is_one_layer(@tests, level, other)
+    and cores.is_one_zone(@tests, level, other)
 }
 
 // The hole really has this problem, at the place that's named.
@@ -201,19 +201,19 @@ spec fn stays_under(density: Int, height: F64, pressure: F64) -> Bool {
 }
 
 // Returns the densities that nothing known rules out, for the centimetre at a measured depth, which
-// is in `layer`. If the layer has no test, that doesn't make them safe.
+// is in `zone`. If the zone has no test, that doesn't make them safe.
 //
 // It only returns those that are also in `deeper`, whose limits are kept in a tie. So the wall
 // needn't be searched for a test that can't narrow it.
 pub fn Site.window_at(
   self,
   depth: Depth,
-  layer: Layer,
+  zone: Zone,
   settings: Settings,
   deeper: Window = unlimited,
 ) -> Window {
   proved require depth < @hole.planned_depth
-  proved require layer.has_tests_of(@tests, @hole.level_at(depth))
+  proved require zone.has_tests_of(@tests, @hole.level_at(depth))
   claim if succeeds {
     every density: Int {
       if result.has(density) {
@@ -232,18 +232,17 @@ pub fn Site.window_at(
 
   claim if fails Unjudged(unjudged) { @has_problem(unjudged) }
 
-  conditions = @conditions_at(depth, layer, settings)
+  conditions = @conditions_at(depth, zone, settings)
   load = conditions.load else return conditions.window.overlap(deeper)
   envelope = Envelope(load.stress, load.water)
   var window = deeper
-  for at, core in reverse layer.tests {
+  for at, core in reverse zone.tests {
     invariant every density in 0..=13_500 {
       if window.has(density) {
-        deeper.has(density) and every done in layer.tests[at..] {
-          @wall_passes(depth, done, settings.margin, density)
-        }
+        deeper.has(density)
+          and every done in zone.tests[at..] { @wall_passes(depth, done, settings.margin, density) }
       } else {
-        not (deeper.has(density) and every done in layer.tests[at..] {
+        not (deeper.has(density) and every done in zone.tests[at..] {
           @wall_stands(depth, done, settings.margin, density)
         })
       }
@@ -265,22 +264,22 @@ pub fn Site.window_at(
 pub fn Site.is_plainly_unsafe(
   self,
   depth: Depth,
-  layer: Layer,
+  zone: Zone,
   settings: Settings,
   nearby: Window,
 ) -> Bool {
   proved require depth < @hole.planned_depth
-  proved require layer.has_tests_of(@tests, @hole.level_at(depth))
+  proved require zone.has_tests_of(@tests, @hole.level_at(depth))
   claim if succeeds and result {
     every density: Int { @rules_out(depth, settings, density) }
   }
 
   claim if fails Unjudged(unjudged) { @has_problem(unjudged) }
 
-  conditions = @conditions_at(depth, layer, settings)
+  conditions = @conditions_at(depth, zone, settings)
   var window = conditions.window
   load = conditions.load else return window.is_empty()
-  for core in layer.tests {
+  for core in zone.tests {
     for limit in [nearby.low, nearby.high] {
       invariant window.low.density >= 0 and window.high.density <= 13_500
       invariant every density: Int { window.has(density) or @rules_out(depth, settings, density) }
@@ -308,9 +307,9 @@ data Load { stress: HoleStress, water: F64 }
 // One centimetre, before its tests are looked at. `load` is none if it has no test.
 data Conditions { column: Column, window: Window, load: Load? }
 
-fn Site.conditions_at(self, depth: Depth, layer: Layer, settings: Settings) -> Conditions {
+fn Site.conditions_at(self, depth: Depth, zone: Zone, settings: Settings) -> Conditions {
   proved require depth < @hole.planned_depth
-  proved require layer.has_tests_of(@tests, @hole.level_at(depth))
+  proved require zone.has_tests_of(@tests, @hole.level_at(depth))
   claim if succeeds {
     every density: Int {
       result.window.has(density) == @suits_ground(depth, settings, density)
@@ -323,7 +322,7 @@ fn Site.conditions_at(self, depth: Depth, layer: Layer, settings: Settings) -> C
       height: @hole.vertical_at(depth),
       margin: settings.margin,
     })
-      and (result.load is none) == layer.tests.is_empty()
+      and (result.load is none) == zone.tests.is_empty()
       and (result.load is none or identical(result.load, @load_at(depth)))
   }
 
@@ -347,7 +346,7 @@ fn Site.conditions_at(self, depth: Depth, layer: Layer, settings: Settings) -> C
     window = window.below(column.at_most(stress.least(), :joints))
   }
 
-  if layer.tests.is_empty() { return Conditions { column, window, load: none } }
+  if zone.tests.is_empty() { return Conditions { column, window, load: none } }
   ground_stress = ground else fail Unjudged { depth, level, problem: :no_stresses }
   water_pressure = water else fail Unjudged { depth, level, problem: :no_water }
   stress = ground_stress.onto_hole(@hole.direction_at(depth))

@@ -4,8 +4,8 @@ import ./profile { Reading }
 import ./samples { core, no_margin, upright_site, water }
 
 fn limits(site: Site, depth: Depth, settings: Settings = no_margin) -> Text {
-  layer = cores.layer_at(cores.layers_in(units.underground, site.tests), site.hole.level_at(depth))
-  Window { low, high } = site.window_at(depth, layer, settings)
+  zone = cores.zone_at(cores.zones_in(units.underground, site.tests), site.hole.level_at(depth))
+  Window { low, high } = site.window_at(depth, zone, settings)
   "{low.cause.name} {low.density}, {high.cause.name} {high.density}"
 }
 
@@ -94,7 +94,7 @@ fn limit_from(cause: Cause, density: F64, depth: Depth, margin: Density) -> Limi
   }
 
   settings = Settings { margin, heaviest: 13_500, is_jointed: cause == :joints }
-  window = site.window_at(depth, Layer { band: units.underground, tests: site.tests }, settings)
+  window = site.window_at(depth, Zone { band: units.underground, tests: site.tests }, settings)
   if cause is :water | :collapse { window.low } else { window.high }
 }
 
