@@ -1,5 +1,5 @@
 // Carries the tests on the old hole's core to where their layers lie at the new site.
-import ./beds { Beds, Run }
+import ./layers { Layers, Run }
 import ./cores { CoreTest }
 import ./hole { Hole }
 import ./units { Depth }
@@ -8,10 +8,10 @@ import ./wall { Strength }
 // A test, and the depths along the old hole of the core that it stands for. Tests may overlap.
 pub data OldTest { depths: Run, strength: Strength }
 
-// The old hole goes down all the way, and no test or bed goes beyond its end.
-pub data Correlation { old_hole: Hole, old_tests: List<OldTest>, beds: Beds }
+// The old hole goes down all the way, and no test or layer goes beyond its end.
+pub data Correlation { old_hole: Hole, old_tests: List<OldTest>, layers: Layers }
 
-// A bed that's in both holes.
+// A layer that's in both holes.
 data Link { old_depths: Run, new_depths: Run }
 
 // The carried test is the old one's part in these old depths, and lies within these new ones.
@@ -28,32 +28,37 @@ spec fn part_count(tests: [OldTest], old_depths: Run?) -> Int {
 }
 
 pub fn Correlation.carried_tests(self) -> List<CoreTest> {
-  // A test only counts in a bed that it was taken from.
+  // A test only counts in a layer that it was taken from.
   claim every carried in result {
-    any bed in @beds.all {
-      any core in @old_tests { is_part_of(carried, core, bed.old_depths, bed.new_depths) }
-    }
-  }
-
-  // No part of a test in a bed is lost, even if another has the same strength.
-  claim every bed in @beds.all {
-    every core in @old_tests {
-      if bed.old_depths is some(run) and run.overlaps(core.depths) {
-        any carried in result { is_part_of(carried, core, bed.old_depths, bed.new_depths) }
+    any layer in @layers.all {
+      any core in @old_tests {
+        is_part_of(carried, core, layer.old_depths, layer.new_depths)
       }
     }
   }
 
-  claim result.size == @beds.all.sum(bed => part_count(@old_tests, bed.old_depths))
+  // No part of a test in a layer is lost, even if another has the same strength.
+  claim every layer in @layers.all {
+    every core in @old_tests {
+      if layer.old_depths is some(run) and run.overlaps(core.depths) {
+        any carried in result {
+          is_part_of(carried, core, layer.old_depths, layer.new_depths)
+        }
+      }
+    }
+  }
 
-  links = @beds.all
-    .filter_map(bed => Link { old_depths: try bed.old_depths, new_depths: bed.new_depths })
+  claim result.size == @layers.all.sum(layer => part_count(@old_tests, layer.old_depths))
+
+  links = @layers.all
+    .filter_map(layer => Link { old_depths: try layer.old_depths, new_depths: layer.new_depths })
     .sorted_by(link => link.old_depths.top)
   carry_tests(@old_hole, links, @old_tests)
 }
 
-// There may be a test for every centimetre and thousands of beds, so this halves the beds, and each
-// half only looks at the tests that are near it. That's quick if the beds are in the core's order.
+// There may be a test for every centimetre and thousands of layers, so this halves the layers, and
+// each half only looks at the tests that are near it. That's quick if the layers are in the core's
+// order.
 fn carry_tests(old_hole: Hole, links: [Link], tests: [OldTest]) -> List<CoreTest> {
   claim every carried in result {
     any link in links {
@@ -84,22 +89,22 @@ fn carry_tests(old_hole: Hole, links: [Link], tests: [OldTest]) -> List<CoreTest
   nearby.map(core => mapping.carry_test(core))
 }
 
-// Takes a place in a bed's core to the same fraction of its vertical thickness at the new site.
-pub type Mapping { old_depths: Run, new_depths: Run, in_bed: Hole }
+// Takes a place in a layer's core to the same fraction of its vertical thickness at the new site.
+pub type Mapping { old_depths: Run, new_depths: Run, in_layer: Hole }
 
 pub fn Mapping.new(old_hole: Hole, old_depths: Run, new_depths: Run) -> Mapping {
-  Mapping { old_depths, new_depths, in_bed: old_hole.between(old_depths.top, old_depths.bottom) }
+  Mapping { old_depths, new_depths, in_layer: old_hole.between(old_depths.top, old_depths.bottom) }
 }
 
 fn Mapping.new_thickness(self) -> Int { @new_depths.bottom - @new_depths.top }
 
-// Returns how many centimetres below the bed's new top this measured depth goes.
+// Returns how many centimetres below the layer's new top this measured depth goes.
 fn Mapping.offset_of(self, depth: Depth) -> F64 {
-  old_thickness = @in_bed.vertical_at_edge(@in_bed.planned_depth)
-  @in_bed.vertical_at_edge(depth - @old_depths.top) / old_thickness * F64(@new_thickness())
+  old_thickness = @in_layer.vertical_at_edge(@in_layer.planned_depth)
+  @in_layer.vertical_at_edge(depth - @old_depths.top) / old_thickness * F64(@new_thickness())
 }
 
-// Returns the offsets of the ends of the part of a run that's within the bed.
+// Returns the offsets of the ends of the part of a run that's within the layer.
 fn Mapping.ends_of(self, run: Run) -> (F64, F64) {
   (@offset_of(max(run.top, @old_depths.top)), @offset_of(min(run.bottom, @old_depths.bottom)))
 }
@@ -110,11 +115,11 @@ const tie_tolerance = 2e-8
 
 // Returns the centimetre that an offset falls in.
 fn Mapping.level_at(self, offset: F64) -> Depth {
-  whole = (offset + tie_tolerance).to_int(0, @new_thickness()) else panic("it's within the bed")
+  whole = (offset + tie_tolerance).to_int(0, @new_thickness()) else panic("it's within the layer")
   @new_depths.top + whole
 }
 
-// Returns where the part of a run that's within the bed goes, or none if that rounds to nothing.
+// Returns where the part of a run that's within the layer goes, or none if that rounds to nothing.
 pub fn Mapping.carry(self, run: Run) -> Run? {
   (upper, lower) = @ends_of(run)
   (top, bottom) = (@level_at(upper + 0.5), @level_at(lower + 0.5))
@@ -129,7 +134,7 @@ fn Mapping.carry_test(self, core: OldTest) -> CoreTest {
   CoreTest { top: run.top, bottom: run.bottom, strength: core.strength }
 }
 
-// The middle is always above the bed's bottom, though it may be so near that it looks like a tie.
+// The middle is always above the layer's bottom, though it may be so near that it looks like a tie.
 fn Mapping.middle_centimetre(self, run: Run) -> Run {
   (upper, lower) = @ends_of(run)
   top = min(@level_at((upper + lower) / 2.0), @new_depths.bottom - 1)

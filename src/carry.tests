@@ -1,5 +1,5 @@
 import random
-import ./beds { Row }
+import ./layers { Row }
 import ./hole { Station }
 import ./units { Inclination, max_depth }
 
@@ -20,7 +20,7 @@ fn carried(old_hole: Hole, rows: [Row], runs: [Run]) -> List<(Int, Depth, Depth)
     strength: Strength { compressive: F64(i), tensile: 1.0, friction: 30.0, poisson: 0.25 },
   })
 
-  Correlation { old_hole, old_tests, beds: Beds(rows) }.carried_tests()
+  Correlation { old_hole, old_tests, layers: Layers(rows) }.carried_tests()
     .map(
       core => (core.strength.compressive.to_int() else panic("it's whole"), core.top, core.bottom)
     )
@@ -78,7 +78,7 @@ test "a tie goes deeper in the middle of an even turn, and past many stations" {
   }
 }
 
-test "a nearly level end of the core stays in its own bed" {
+test "a nearly level end of the core stays in its own layer" {
   old_hole = path([(0, 0.0), (1000, 89.99999999999999), (2000, 89.99999999999999)])
   expect carried(old_hole, [shale(run(0, 2000), run(70, 80))], [run(1500, 1600)]) == [(0, 79, 80)]
 }

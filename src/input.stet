@@ -1,6 +1,6 @@
 // Reads the CSV tables. Columns are found by name, and any others are ignored.
 import csv
-import ./beds { Beds, Run }
+import ./layers { Layers, Run }
 import ./carry { OldTest }
 import ./cores { CoreTest }
 import ./hole { Hole, Station }
@@ -153,19 +153,19 @@ data LayerRow {
 
 LayerRow is csv.Csv
 
-pub fn read_layers(text: Str, old_end: Depth) -> Beds {
+pub fn read_layers(text: Str, old_end: Depth) -> Layers {
   given = read_table<LayerRow>(text)
-  var rows = List<beds.Row>()
+  var rows = List<layers.Row>()
   for i, row in given.rows {
     rows.push(layer_row(row, old_end) catch e { fail given.bad_row(i, e.message) })
   }
 
-  Beds(rows) catch e {
+  Layers(rows) catch e {
     fail given.bad_row(e.second, "this overlaps line {given.lines[e.first]} {e.clash.message}")
   }
 }
 
-fn layer_row(row: LayerRow, old_end: Depth) -> beds.Row {
+fn layer_row(row: LayerRow, old_end: Depth) -> layers.Row {
   if row.name.is_blank() { fail BadTable { message: "name is blank" } }
   if has_line_break(row.name) { fail BadTable { message: "name has a line break" } }
 
@@ -177,7 +177,7 @@ fn layer_row(row: LayerRow, old_end: Depth) -> beds.Row {
   }
 
   if old_depths is some(run) and run.bottom > old_end { fail BadTable { message: past_old_end } }
-  beds.Row { name: row.name, old_depths, new_depths }
+  layers.Row { name: row.name, old_depths, new_depths }
 }
 
 // From line feed to carriage return, and Unicode's next line, line and paragraph separators.

@@ -98,8 +98,8 @@ test "other columns change nothing, whatever they hold and wherever they are" {
 test "layers come in any order, and either pair of depths may be blank" {
   rows = " grey shale ,2,3,7,9.5\ncoal,3,4, ,\n,,,,\ndolerite,,,5,7\n"
   expect read_layers(table_text(:layers, rows), 400).all == [
-    beds.Bed { name: "dolerite", old_depths: none, new_depths: Run { top: 500, bottom: 700 } },
-    beds.Bed {
+    layers.Layer { name: "dolerite", old_depths: none, new_depths: Run { top: 500, bottom: 700 } },
+    layers.Layer {
       name: "grey shale",
       old_depths: Run { top: 200, bottom: 300 },
       new_depths: Run { top: 700, bottom: 950 },

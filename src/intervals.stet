@@ -9,8 +9,8 @@ import ./window { Window, unlimited }
 pub data Interval {
   top: Depth,
   bottom: Depth,
-  band: Band,        // The levels of its zone.
-  bed: Int? = none,  // Its position among the site's beds.
+  band: Band,                // The levels of its zone.
+  layer_index: Int? = none,  // Its position among the site's layers.
   is_tested: Bool,
   window: Window,
 }
@@ -42,10 +42,10 @@ pub spec fn is_marked_truly(site: Site, interval: Interval) -> Bool {
   }
 }
 
-// Every centimetre of the interval is in its bed, or in no bed if it has none.
-pub spec fn is_in_its_bed(site: Site, interval: Interval) -> Bool {
+// Every centimetre of the interval is in its layer, or in no layer if it has none.
+pub spec fn is_in_its_layer(site: Site, interval: Interval) -> Bool {
   every depth in interval.top..interval.bottom {
-    interval.bed == site.bed_at(site.hole.level_at(depth))
+    interval.layer_index == site.layer_index_at(site.hole.level_at(depth))
   }
 }
 
@@ -106,7 +106,7 @@ pub spec fn writes_off_no_more(site: Site, settings: Settings, interval: Interva
   }
 }
 
-// Intervals end at each edge of a zone or a bed, at each multiple of `step`, and where the range
+// Intervals end at each edge of a zone or a layer, at each multiple of `step`, and where the range
 // of the unlined hole runs out. Linings go between intervals, so that last rule keeps `step` from
 // moving them.
 pub fn assess(site: Site, settings: Settings, step: Step) -> List<Interval> {
@@ -116,7 +116,7 @@ pub fn assess(site: Site, settings: Settings, step: Step) -> List<Interval> {
   }
 
   claim if succeeds {
-    every interval in result { is_in_its_bed(site, interval) }
+    every interval in result { is_in_its_layer(site, interval) }
   }
 
   claim if succeeds {
@@ -174,14 +174,14 @@ fn add(edit intervals: List<Interval>, part: Interval, step: Step) {
 fn can_extend(last: Interval, part: Interval, step: Step) -> Bool {
   part.top % (step * 100) != 0
     and part.band == last.band
-    and part.bed == last.bed
+    and part.layer_index == last.layer_index
     and part.is_tested == last.is_tested
 }
 
 // What holds of an interval wherever the hole is cut.
 spec fn is_sound(site: Site, settings: Settings, interval: Interval) -> Bool {
   is_marked_truly(site, interval)
-    and is_in_its_bed(site, interval)
+    and is_in_its_layer(site, interval)
     and guesses_nothing(site, interval)
     and is_judged_throughout(site, settings, interval)
     and is_widest(site, settings, interval)
@@ -285,8 +285,9 @@ fn unsafe_bottom(
   if window.is_empty() { unsafe_bottom(site, zones, top + 1, limit, window, settings) } else { top }
 }
 
-// Judges the stretches from `top` down to `limit`, or to the edge of a zone or a bed if that comes
-// first. The deepest is judged first, so that the others only need a search where they're worse.
+// Judges the stretches from `top` down to `limit`, or to the edge of a zone or a layer if that
+// comes first. The deepest is judged first, so that the others only need a search where they're
+// worse.
 //
 // A stretch is short enough to be judged by its first and last centimetres. If nothing turns,
 // that's exact: the stresses and the fluid's pressure all change linearly along it, and the
@@ -303,7 +304,7 @@ fn assess_part(
   proved require top < limit <= site.hole.planned_depth
   claim if succeeds { top == result.top < result.bottom <= limit }
   claim if succeeds { is_marked_truly(site, result) }
-  claim if succeeds { is_in_its_bed(site, result) }
+  claim if succeeds { is_in_its_layer(site, result) }
   claim if succeeds { guesses_nothing(site, result) }
   claim if succeeds { is_judged_throughout(site, settings, result) }
   claim if succeeds { is_widest(site, settings, result) }
@@ -311,7 +312,7 @@ fn assess_part(
 
   level = site.hole.level_at(top)
   zone = cores.zone_at(zones, level)
-  band = zone.band.overlap(site.bed_band_at(level))
+  band = zone.band.overlap(site.layer_band_at(level))
   end = stretch_bottom(site, top, limit, band)
   rest: Interval? = if end < limit and band.has(site.hole.level_at(end)) {
     assess_part(site, zones, end, limit, settings)
@@ -326,7 +327,7 @@ fn assess_part(
     top,
     bottom: rest?.bottom else end,
     band: zone.band,
-    bed: site.bed_at(level),
+    layer_index: site.layer_index_at(level),
     is_tested: not zone.tests.is_empty(),
     window,
   }

@@ -1,5 +1,5 @@
 import random
-import ./beds { Beds, Row, Run }
+import ./layers { Layers, Row, Run }
 import ./carry { Correlation }
 import ./hole { Hole, Station }
 import ./profile { Profile, Reading }
@@ -116,16 +116,16 @@ test "a stretch is short where the hole or the stresses turn, and a metre where 
   expect stretch_bottom(Site { ..straight, stresses }, 100, 1000, units.underground) == 100 + length
 }
 
-test "intervals end at each bed's edge, though the tests and the name are the same on both sides" {
+test "intervals end at each layer's edge, though the tests and the name are the same on both sides" {
   rows = [(410, 555), (130, 410), (556, 2000)].map(((top, bottom)) => Row {
     name: "shale",
     old_depths: none,
     new_depths: Run { top, bottom },
   })
 
-  correlation = Correlation { old_hole: Hole.straight_down(), old_tests: [], beds: Beds(rows) }
+  correlation = Correlation { old_hole: Hole.straight_down(), old_tests: [], layers: Layers(rows) }
   site = Site { ..upright_site(1000, []), correlation }
-  expect assess(site, no_margin, 1000).map(part => "{part.bottom} {part.bed else -1}")
+  expect assess(site, no_margin, 1000).map(part => "{part.bottom} {part.layer_index else -1}")
     == ["130 -1", "410 0", "555 1", "556 -1", "1000 2"]
 }
 

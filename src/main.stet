@@ -40,7 +40,7 @@ fn read_table<T: Owned>(file: cli.File, read: fn(Str) -> T fails BadTable) -> T 
 }
 
 fn read_correlation(options: Options) -> Correlation? {
-  layers = try options.layers
+  layers_file = try options.layers
   old_hole = if options.old_path is some(file) {
     read_table(file, text => input.read_old_path(text))
   } else {
@@ -51,7 +51,7 @@ fn read_correlation(options: Options) -> Correlation? {
   Correlation {
     old_hole,
     old_tests: read_table(options.cores, text => input.read_old_cores(text, old_end)),
-    beds: read_table(layers, text => input.read_layers(text, old_end)),
+    layers: read_table(layers_file, text => input.read_layers(text, old_end)),
   }
 }
 

@@ -1,7 +1,7 @@
 // Writes the plan for people to read.
 import unicode
-import ./beds { Beds, Run }
-import ./coverage
+import ./layers { Layers, Run }
+import ./core_lists
 import ./hole { Hole }
 import ./intervals { Interval }
 import ./lining { Mix, Section }
@@ -78,7 +78,7 @@ spec fn shows(row: [Text], site: Site, number: Int, interval: Interval) -> Bool 
     and row[0] == "{number}"
     and row[1] == metres(interval.top)
     and row[2] == metres(interval.bottom)
-    and (if site.correlation is some(given) { names(row[4], given.beds, interval) })
+    and (if site.correlation is some(given) { names(row[4], given.layers, interval) })
     and if not interval.is_tested {
       row[status] == "unknown" and row[status + 1] == "?"
     } else if low > high {
@@ -88,9 +88,9 @@ spec fn shows(row: [Text], site: Site, number: Int, interval: Interval) -> Bool 
     }
 }
 
-spec fn names(cell: Str, beds: Beds, interval: Interval) -> Bool {
-  index = interval.bed else return cell == "-"
-  beds.all.get(index) is some(bed) and cell == bed.name
+spec fn names(cell: Str, layers: Layers, interval: Interval) -> Bool {
+  index = interval.layer_index else return cell == "-"
+  layers.all.get(index) is some(layer) and cell == layer.name
 }
 
 fn section_rows(site: Site, number: Int, section: Section) -> List<List<Text>> {
@@ -109,12 +109,12 @@ fn interval_row(site: Site, number: Int, interval: Interval) -> List<Text> {
     metres(interval.bottom),
     vertical(site.hole, interval.bottom),
   ]
-  if site.correlation is some(given) { place.push(layer_name(given.beds, interval)) }
+  if site.correlation is some(given) { place.push(layer_name(given.layers, interval)) }
   place + finding_cells(interval)
 }
 
-fn layer_name(beds: Beds, interval: Interval) -> Text {
-  if interval.bed is some(index) { beds.all[index].name } else { "-" }
+fn layer_name(layers: Layers, interval: Interval) -> Text {
+  if interval.layer_index is some(index) { layers.all[index].name } else { "-" }
 }
 
 fn vertical(hole: Hole, depth: units.Depth) -> Text {
@@ -212,15 +212,15 @@ fn lining_line(above: Section, below: Section) -> Text {
 fn core_paragraph(site: Site, sections: [Section]) -> Text {
   correlation = site.correlation else return ""
 
-  // An interval crosses no edge of a bed or a test, so it's in what one untested run at most was
+  // An interval crosses no edge of a layer or a test, so it's in what one untested run at most was
   // carried to, and any of its levels can stand for it.
   unknown_levels = sections.flat_map(section => {
     section.intervals.filter(part => not part.is_tested).map(part => site.hole.level_at(part.top))
   })
 
-  lines = coverage.core_to_test(correlation, unknown_levels)
+  lines = core_lists.core_to_test(correlation, unknown_levels)
       .map(run => "Core to test: {run.name}, {along_old_hole(run.depths)}.")
-    + coverage.tests_not_used(correlation).map(run => "Tests not used: {along_old_hole(run)}.")
+    + core_lists.tests_not_used(correlation).map(run => "Tests not used: {along_old_hole(run)}.")
 
   // A table of one column makes a name safe to print, just as it is in the table above.
   if lines.is_empty() { "" } else { "\n" + unicode.format_table(lines.map(line => [line]), []) }

@@ -16,14 +16,16 @@ pub data Site {
   correlation: Correlation? = none,  // What the tests were carried from, if they were.
 }
 
-// Returns the position of the bed at this level, if there is one.
-pub fn Site.bed_at(self, level: Int) -> Int? { (try @correlation).beds.index_at(level) }
+// Returns the position of the layer at this level, if there is one.
+pub fn Site.layer_index_at(self, level: Int) -> Int? { (try @correlation).layers.index_at(level) }
 
-// Returns the levels that no bed's edge separates from this one.
-pub fn Site.bed_band_at(self, level: Int) -> Band {
-  claim every other in result.top..result.bottom { @bed_at(other) == @bed_at(level) }
+// Returns the levels that no layer's edge separates from this one.
+pub fn Site.layer_band_at(self, level: Int) -> Band {
+  claim every other in result.top..result.bottom {
+    @layer_index_at(other) == @layer_index_at(level)
+  }
 
-  if @correlation is some(given) { given.beds.band_at(level) } else { underground }
+  if @correlation is some(given) { given.layers.band_at(level) } else { underground }
 }
 
 // The limit is the density of mercury, in kg/m3.

@@ -1,5 +1,4 @@
-// Where the old hole's layers lie at the new site. A row of that table is called a bed here, since
-// a Layer is rock that has the same tests throughout.
+// Where the old hole's layers lie at the new site. A layer is a row of the table in --layers.
 import ./units { Band, Depth, underground }
 
 // The depths from `top` down to `bottom`.
@@ -11,12 +10,12 @@ pub fn Run.overlaps(self, other: Run) -> Bool { @top < other.bottom and other.to
 // vertical, and are none if the layer is missing at the new site.
 pub data Row { name: Text, old_depths: Run?, new_depths: Run? }
 
-// A row that has new depths.
-pub data Bed { name: Text, old_depths: Run?, new_depths: Run }
+// A layer that's present at the new site, since its row has new depths.
+pub data Layer { name: Text, old_depths: Run?, new_depths: Run }
 
-// The new site's beds, from the top down.
-pub type Beds { pub readonly all: List<Bed> }
-  // No rock is in two beds.
+// The new site's layers, from the top down.
+pub type Layers { pub readonly all: List<Layer> }
+  // No rock is in two layers.
   claim every i in 0..@all.size {
     every j in i + 1..@all.size { @all[i].new_depths.bottom <= @all[j].new_depths.top }
   }
@@ -29,35 +28,35 @@ pub table Clash | message: Str {
 // The two rows at these positions overlap.
 pub data Overlap { first: Int, second: Int, clash: Clash }
 
-pub fn Beds.new(rows: [Row]) -> Beds {
+pub fn Layers.new(rows: [Row]) -> Layers {
   claim if succeeds {
     every row in rows {
-      row.new_depths is none or any bed in result.all { is_bed_of(bed, row) }
+      row.new_depths is none or any layer in result.all { is_layer_of(layer, row) }
     }
   }
 
   claim if succeeds {
-    every bed in result.all {
-      any row in rows { is_bed_of(bed, row) }
+    every layer in result.all {
+      any row in rows { is_layer_of(layer, row) }
     }
   }
 
-  var placed = List<(Int, Bed)>()
+  var placed = List<(Int, Layer)>()
   for index, row in rows {
     invariant every done in rows[..index] {
-      done.new_depths is none or any entry in placed { is_bed_of(entry.1, done) }
+      done.new_depths is none or any entry in placed { is_layer_of(entry.1, done) }
     }
 
     invariant every entry in placed {
-      any given in rows { is_bed_of(entry.1, given) }
+      any given in rows { is_layer_of(entry.1, given) }
     }
 
     new_depths = row.new_depths else continue
-    placed.push((index, Bed { name: row.name, old_depths: row.old_depths, new_depths }))
+    placed.push((index, Layer { name: row.name, old_depths: row.old_depths, new_depths }))
   }
 
-  placed.sort_by_int(((_, bed)) => bed.new_depths.top)
-  all = placed.map(((_, bed)) => bed)
+  placed.sort_by_int(((_, layer)) => layer.new_depths.top)
+  all = placed.map(((_, layer)) => layer)
   for i in 1..all.size {
     if all[i].new_depths.top < all[i - 1].new_depths.bottom {
       fail overlap(placed[i - 1].0, placed[i].0, :new_site)
@@ -65,11 +64,13 @@ pub fn Beds.new(rows: [Row]) -> Beds {
   }
 
   refuse_old_overlaps(rows)
-  Beds { all }
+  Layers { all }
 }
 
-spec fn is_bed_of(bed: Bed, row: Row) -> Bool {
-  bed.name == row.name and bed.old_depths == row.old_depths and row.new_depths == bed.new_depths
+spec fn is_layer_of(layer: Layer, row: Row) -> Bool {
+  layer.name == row.name
+    and layer.old_depths == row.old_depths
+    and row.new_depths == layer.new_depths
 }
 
 fn overlap(one: Int, other: Int, clash: Clash) -> Overlap {
@@ -96,24 +97,24 @@ fn refuse_old_overlaps(rows: [Row]) {
   }
 }
 
-// Returns the position of the bed at this level, or none for rock that's in no row.
-pub fn Beds.index_at(self, level: Int) -> Int? {
+// Returns the position of the layer at this level, or none for rock that's in no row.
+pub fn Layers.index_at(self, level: Int) -> Int? {
   claim if result is some(index) { 0 <= index < @all.size }
-  claim every i, bed in @all {
-    (result == i) == (bed.new_depths.top <= level < bed.new_depths.bottom)
+  claim every i, layer in @all {
+    (result == i) == (layer.new_depths.top <= level < layer.new_depths.bottom)
   }
 
   next = @first_not_above(level)
-  if @all.get(next) is some(bed) and bed.new_depths.top <= level { next } else { none }
+  if @all.get(next) is some(layer) and layer.new_depths.top <= level { next } else { none }
 }
 
-// Returns the levels that are in the same bed as this one, or between the same beds.
-pub fn Beds.band_at(self, level: Int) -> Band {
+// Returns the levels that are in the same layer as this one, or between the same layers.
+pub fn Layers.band_at(self, level: Int) -> Band {
   claim every other in result.top..result.bottom { @index_at(other) == @index_at(level) }
 
   next = @first_not_above(level)
-  if @all.get(next) is some(bed) and bed.new_depths.top <= level {
-    return Band { top: bed.new_depths.top, bottom: bed.new_depths.bottom }
+  if @all.get(next) is some(layer) and layer.new_depths.top <= level {
+    return Band { top: layer.new_depths.top, bottom: layer.new_depths.bottom }
   }
 
   Band {
@@ -122,6 +123,6 @@ pub fn Beds.band_at(self, level: Int) -> Band {
   }
 }
 
-fn Beds.first_not_above(self, level: Int) -> Int {
-  @all.partition_point(bed => bed.new_depths.bottom <= level)
+fn Layers.first_not_above(self, level: Int) -> Int {
+  @all.partition_point(layer => layer.new_depths.bottom <= level)
 }

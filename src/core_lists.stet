@@ -1,22 +1,22 @@
 // Finds the old core that's worth testing, and the tests that have no place at the new site.
-import ./beds { Run }
+import ./layers { Run }
 import ./carry { Correlation, Mapping }
 
-// A run of a bed's core, by its depths along the old hole.
+// A run of a layer's core, by its depths along the old hole.
 pub data Untested { depths: Run, name: Text }
 
-// Returns each whole run of a bed's core that has no test, and is carried to one of these levels.
+// Returns each whole run of a layer's core that has no test, and is carried to one of these levels.
 pub fn core_to_test(correlation: Correlation, unknown_levels: [Int]) -> List<Untested> {
   tested = joined(correlation.old_tests.map(core => core.depths))
   levels = unknown_levels.sorted()
   var found = List<Untested>()
-  for bed in correlation.beds.all {
-    old_depths = bed.old_depths else continue
-    mapping = Mapping(correlation.old_hole, old_depths, bed.new_depths)
+  for layer in correlation.layers.all {
+    old_depths = layer.old_depths else continue
+    mapping = Mapping(correlation.old_hole, old_depths, layer.new_depths)
     for gap in without(old_depths, tested) {
       carried = mapping.carry(gap) else continue
       next = levels.get(levels.partition_point(level => level < carried.top)) else continue
-      if next < carried.bottom { found.push(Untested { depths: gap, name: bed.name }) }
+      if next < carried.bottom { found.push(Untested { depths: gap, name: layer.name }) }
     }
   }
 
@@ -25,9 +25,9 @@ pub fn core_to_test(correlation: Correlation, unknown_levels: [Int]) -> List<Unt
   found
 }
 
-// Returns each whole run of tested core that's in no bed, from the top down.
+// Returns each whole run of tested core that's in no layer, from the top down.
 pub fn tests_not_used(correlation: Correlation) -> List<Run> {
-  used = joined(correlation.beds.all.filter_map(bed => bed.old_depths))
+  used = joined(correlation.layers.all.filter_map(layer => layer.old_depths))
   joined(correlation.old_tests.map(core => core.depths)).flat_map(run => without(run, used))
 }
 

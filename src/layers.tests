@@ -27,7 +27,7 @@ test "rows in any order are refused exactly when two of them clash" {
       new_depths: random_run(edit rng),
     })
 
-    beds = Beds(rows) catch e {
+    layers = Layers(rows) catch e {
       expect e.first < e.second and clashes(rows[e.first], rows[e.second], e.clash)
       refused[Int(e.clash)] += 1
       continue
@@ -38,7 +38,7 @@ test "rows in any order are refused exactly when two of them clash" {
       expect not rows[..i].any(other => Clash.all.any(clash => clashes(row, other, clash)))
     }
 
-    expect beds.all.map(bed => bed.new_depths.top)
+    expect layers.all.map(layer => layer.new_depths.top)
       == rows.filter_map(row => row.new_depths?.top).sorted()
   }
 
