@@ -3,9 +3,10 @@ import ./carry { Correlation }
 import ./cores { CoreTest, Zone, is_tested }
 import ./hole { Hole }
 import ./profile { Profile }
+import ./quick_check { QuickCheck }
 import ./stress { GroundStress, HoleStress }
 import ./units { Band, Depth, underground }
-import ./wall { Envelope, Pressures }
+import ./wall { Pressures }
 import ./window { Cause, Failure, Limit, Window, unlimited }
 
 pub data Site {
@@ -88,7 +89,7 @@ pub spec fn Site.allows(self, depth: Depth, settings: Settings, density: Int) ->
   }
 }
 
-// The same, except that the wall's envelope may have cleared a test, in place of a search.
+// The same, except that the quick check may have cleared a test, in place of a search.
 pub spec fn Site.passes(self, depth: Depth, settings: Settings, density: Int) -> Bool {
   opaque
   level = @hole.level_at(depth)
@@ -164,7 +165,7 @@ spec fn Site.wall_passes(
   load = @load_at(depth) else return false
   column = Column { depth, height: @hole.vertical_at(depth), margin }
   @wall_stands(depth, core, margin, density) or any window: Window {
-    window.has(density) and column.is_cleared(window, Envelope(load.stress, load.water), core)
+    window.has(density) and column.is_cleared(window, QuickCheck(load.stress, load.water), core)
   }
 }
 
@@ -236,7 +237,7 @@ pub fn Site.window_at(
 
   conditions = @conditions_at(depth, zone, settings)
   load = conditions.load else return conditions.window.overlap(deeper)
-  envelope = Envelope(load.stress, load.water)
+  check = QuickCheck(load.stress, load.water)
   var window = deeper
   for at, core in reverse zone.tests {
     invariant every density in 0..=13_500 {
@@ -253,7 +254,7 @@ pub fn Site.window_at(
     invariant identical(window.low, deeper.low) or @is_source_of(window.low, depth, depth + 1)
     invariant identical(window.high, deeper.high) or @is_source_of(window.high, depth, depth + 1)
 
-    if conditions.column.is_cleared(window, envelope, core) { continue }
+    if conditions.column.is_cleared(window, check, core) { continue }
     pressures = wall.failure_pressures(load.stress, load.water, core.strength)
     window = conditions.column.between(pressures).overlap(window)
   }
@@ -400,8 +401,8 @@ fn Column.between(self, pressures: Pressures) -> Window {
 }
 
 // Returns true only if this test has no limit that's tighter than the window's.
-fn Column.is_cleared(self, window: Window, envelope: Envelope, core: CoreTest) -> Bool {
-  envelope.clears(
+fn Column.is_cleared(self, window: Window, check: QuickCheck, core: CoreTest) -> Bool {
+  check.clears(
     core.strength,
     @pressure_at(window.low, -@margin),
     @pressure_at(window.high, @margin),

@@ -1,4 +1,4 @@
-// Solves for the fluid pressures at which a hole's wall fails.
+// The search, which solves for the fluid pressures at which a hole's wall fails.
 //
 // The rock is elastic, and the fluid seals the wall (Kirsch's solution). The wall fails in shear by
 // the Mohr-Coulomb rule, or in tension. Stresses here are effective ones, which leave out the water
@@ -87,9 +87,9 @@ fn cracking_overbalance(point: Point, tensile: F64) -> F64 {
 
 // Mohr-Coulomb: no principal stress may exceed `strength + slope * another`. The radial stress is
 // one of the three, and may be the least, the greatest or the middle one, so each has a method.
-data ShearRule { strength: F64, slope: F64 }
+pub data ShearRule { strength: F64, slope: F64 }
 
-fn ShearRule.new(strength: Strength) -> ShearRule {
+pub fn ShearRule.new(strength: Strength) -> ShearRule {
   sin = strength.friction.to_radians().sin()
   ShearRule { strength: strength.compressive, slope: (1.0 + sin) / (1.0 - sin) }
 }
@@ -137,12 +137,22 @@ fn Wall.point(self, cos: F64, sin: F64) -> Point {
   }
 }
 
-// Opposite sides of the hole fail alike, so the scan goes half way round.
+// Opposite sides of the hole fail alike, so the scan goes half way round. The stresses only rise
+// and fall once on the way, so a step of 2 degrees is small beside their peaks.
 const scan_count = 90
 const scan_step = pi / F64(scan_count)
 
 const scan_angles: List<(F64, F64)> =
   List.filled_by(scan_count, i => ((F64(i) * scan_step).cos(), (F64(i) * scan_step).sin()))
+
+// Where the stress is the same all round, rounding errors make peaks that aren't worth a climb.
+// This height, in MPa, is above those errors in any real rock. It's worth a hundredth of a kg/m3 at
+// a depth of 1 cm, and less below that.
+const least_peak = 1e-9
+
+// Each round of a climb halves its step, so these end within 0.00001 radians of the top. A peak is
+// flat there, so its value is out by about the square of that, as a part of the stresses.
+const climb_rounds = 12
 
 // A value at some angle round the wall.
 data Peak { value: F64, angle: F64 }
@@ -165,9 +175,7 @@ fn Wall.greatest(self, f: fn(Point) -> F64) -> Peak {
     greatest = higher(greatest, here)
     before = values[(i + scan_count - 1) % scan_count]
     after = values[(i + 1) % scan_count]
-
-    // Where the stress is the same all round, rounding errors make peaks that aren't worth a climb.
-    if value >= max(before, after) and value > min(before, after) + 1e-9 {
+    if value >= max(before, after) and value > min(before, after) + least_peak {
       greatest = higher(greatest, @climb(here, f))
     }
   }
@@ -183,7 +191,7 @@ fn Wall.least(self, f: fn(Point) -> F64) -> Peak {
 // Returns the top of a peak of f that's within one scan step of `start`.
 fn Wall.climb(self, start: Peak, f: fn(Point) -> F64) -> Peak {
   var best = start, step = scan_step
-  for _ in 0..12 {
+  for _ in 0..climb_rounds {
     step /= 2.0
     for angle in [best.angle - step, best.angle + step] {
       best = higher(best, Peak { value: f(@point(angle.cos(), angle.sin())), angle })
@@ -191,107 +199,4 @@ fn Wall.climb(self, start: Peak, f: fn(Point) -> F64) -> Peak {
   }
 
   best
-}
-
-// The stresses all round the wall, in a form that can clear a test without a search. They go by a
-// point (u, v) of a circle, which turns twice as fast as the wall and has the least hoop stress at
-// u = 1.
-pub type Envelope {
-  water: F64,
-  hoop: F64,  // This and `axial` are means.
-  axial: F64,
-  swing: F64,  // The hoop stress falls by swing * u.
-  shear_squared: Wave,
-}
-
-// The quantity `mean + along * u + across * v`.
-data Wave { mean: F64, along: F64 = 0.0, across: F64 = 0.0 }
-
-pub fn Envelope.new(stress: HoleStress, water: F64) -> Envelope {
-  HoleStress { xx, yy, zz, xy, xz, yz } = stress
-  swing = (2.0 * (xx - yy)).hypot(4.0 * xy)
-  (cos, sin) = if swing > 0.0 { (2.0 * (xx - yy) / swing, 4.0 * xy / swing) } else { (1.0, 0.0) }
-  (shear_cos, shear_sin) = (2.0 * (yz * yz - xz * xz), -4.0 * yz * xz)
-  Envelope {
-    water,
-    hoop: xx + yy - 2.0 * water,
-    axial: zz - water,
-    swing,
-    shear_squared: Wave {
-      mean: 2.0 * (yz * yz + xz * xz),
-      along: shear_cos * cos + shear_sin * sin,
-      across: shear_sin * cos - shear_cos * sin,
-    },
-  }
-}
-
-// Returns true only if `failure_pressures` would give no collapse above `low`, and no fracture or
-// shear below `high`. They may be infinite or out of order. In a close call it returns false.
-pub fn Envelope.clears(self, strength: Strength, low: F64, high: F64) -> Bool {
-  if low == F64.infinity() and high == -F64.infinity() { return true }
-  rule = ShearRule.new(strength)
-  axial_swing = strength.poisson * @swing
-
-  // These overbalances leave room for the search's own rounding errors.
-  (support, push) = (low - @water - 1e-8, high - @water + 1e-8)
-
-  // Both stresses within the wall have to be below the ceiling, and above the floor.
-  ceiling = rule.strength + rule.slope * support
-  floor = max((push - rule.strength) / rule.slope, -strength.tensile)
-  is_supported = @outweighs_shear(
-    Wave { mean: ceiling - @hoop + support, along: @swing },
-    Wave { mean: ceiling - @axial, along: axial_swing },
-  )
-  is_unbroken = high == -F64.infinity()
-    or @outweighs_shear(
-      Wave { mean: @hoop - push - floor, along: -@swing },
-      Wave { mean: @axial - floor, along: -axial_swing },
-    )
-
-  if not (is_supported and is_unbroken) { return false }
-  if support <= push {
-    return [support, push].all(level => @confines_itself(rule, axial_swing, Wave { mean: level }))
-  }
-
-  // Out of order, each point may use any overbalance between them. The best evens its two stresses.
-  first = (@hoop - @axial + (@swing - axial_swing)).clamp(push, support)
-  last = (@hoop - @axial - (@swing - axial_swing)).clamp(push, support)
-  @confines_itself(rule, axial_swing, Wave {
-    mean: (first + last) / 2.0,
-    along: (last - first) / 2.0,
-  })
-}
-
-// Returns true only if the two stresses within the wall confine each other at this overbalance.
-fn Envelope.confines_itself(self, rule: ShearRule, axial_swing: F64, overbalance: Wave) -> Bool {
-  ShearRule { strength, slope } = rule
-  (hoop, swing) = (@hoop - overbalance.mean, @swing + overbalance.along)
-  @outweighs_shear(
-    Wave { mean: strength + slope * @axial - hoop, along: swing - slope * axial_swing },
-    Wave { mean: strength + slope * hoop - @axial, along: axial_swing - slope * swing },
-    weight: (slope + 1.0) * (slope + 1.0),
-  )
-}
-
-// Each way of failing leaves the wall standing while two reserves are positive, and their product
-// is above some multiple of the shear's square. This returns true only if that's so all round, by
-// more than any rounding error. Neither reserve depends on v.
-fn Envelope.outweighs_shear(self, a: Wave, b: Wave, weight: F64 = 1.0) -> Bool {
-  if min(a.mean - a.along.abs(), b.mean - b.along.abs()) <= 1e-9 { return false }
-  surplus = Wave {
-    mean: a.mean * b.mean - weight * @shear_squared.mean,
-    along: a.mean * b.along + b.mean * a.along - weight * @shear_squared.along,
-    across: -weight * @shear_squared.across,
-  }
-
-  surplus.lower_bound(a.along * b.along) > 1e-9 * (a.mean + b.mean) + 1e-12 * a.mean * b.mean
-}
-
-// Returns a value that `self + square * u^2` is never below. Adding `lift * (u^2 + v^2 - 1)`
-// changes nothing on the circle, and makes a bowl whose lowest point is known. Any lift that's
-// large enough gives a bound, and this one gives nearly the best.
-fn Wave.lower_bound(self, square: F64) -> F64 {
-  least_lift = max(@along.abs() / 2.0 - square, 0.0)
-  lift = (least_lift * least_lift + @across * @across / 4.0).sqrt() + 1e-12
-  @mean - lift - (@along * @along / (square + lift) + @across * @across / lift) / 4.0
 }

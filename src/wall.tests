@@ -2,7 +2,7 @@ import random
 import ./stress { GroundStress, direction }
 import ./wall_model { Case }
 
-const upright = Case {
+pub const upright = Case {
   vertical: 50.0,
   max_horizontal: 45.0,
   min_horizontal: 35.0,
@@ -16,20 +16,20 @@ const upright = Case {
   poisson: 0.25,
 }
 
-fn Case.stress(self) -> HoleStress {
-  Case { vertical, max_horizontal, min_horizontal, .. } = self
-  GroundStress { vertical, max_horizontal, min_horizontal, azimuth: @stress_azimuth }.onto_hole(
-    direction(@inclination, @azimuth)
+pub fn stress_of(case: Case) -> HoleStress {
+  Case { vertical, max_horizontal, min_horizontal, .. } = case
+  GroundStress { vertical, max_horizontal, min_horizontal, azimuth: case.stress_azimuth }.onto_hole(
+    direction(case.inclination, case.azimuth)
   )
 }
 
-fn Case.strength(self) -> Strength {
-  Case { compressive, tensile, friction, poisson, .. } = self
+pub fn strength_of(case: Case) -> Strength {
+  Case { compressive, tensile, friction, poisson, .. } = case
   Strength { compressive, tensile, friction, poisson }
 }
 
-fn solve(case: Case) -> Pressures {
-  failure_pressures(case.stress(), case.water, case.strength())
+pub fn solve(case: Case) -> Pressures {
+  failure_pressures(stress_of(case), case.water, strength_of(case))
 }
 
 test "an upright hole has the textbook pressures" {
@@ -53,7 +53,7 @@ test "no pressure holds rock that has no strength in a slanted hole" {
   expect pressures.collapse == F64.infinity() and pressures.shear == -F64.infinity()
 }
 
-fn random_case(edit rng: random.Rng) -> Case {
+pub fn random_case(edit rng: random.Rng) -> Case {
   min_horizontal = 25.0 + 35.0 * rng.float()
   Case {
     vertical: 50.0,
@@ -112,7 +112,7 @@ fn extreme(edit rng: random.Rng, greatest: F64) -> F64 {
   [0.0, 0.0, 5e-324, 1e-200, greatest, greatest * rng.float()][rng.below(6)]
 }
 
-fn extreme_case(edit rng: random.Rng) -> Case {
+pub fn extreme_case(edit rng: random.Rng) -> Case {
   Case {
     vertical: extreme(edit rng, 10_000.0),
     max_horizontal: extreme(edit rng, 10_000.0),
@@ -134,62 +134,4 @@ test "extreme inputs give numbers, in any combination" {
     found = solve(extreme_case(edit rng))
     expect not (found.collapse.is_nan() or found.fracture.is_nan() or found.shear.is_nan())
   }
-}
-
-fn Case.is_cleared(self, low: F64, high: F64) -> Bool {
-  Envelope(@stress(), @water).clears(@strength(), low, high)
-}
-
-// Returns a pressure on either side of this one, which may be very near or far.
-fn around(edit rng: random.Rng, pressure: F64) -> F64 {
-  start = if pressure.is_finite() { pressure } else { 100.0 * rng.float() }
-  if rng.chance(0.1) { return pressure }
-  start + (rng.float() - 0.5) * F64(10.0).powi(rng.between(-13, 4))
-}
-
-test "a test is never cleared for pressures that the search would narrow" {
-  set_time_limit(120s)
-  var rng = random.new(12), cleared_count = 0
-  for i in 0..20_000 {
-    case = if i % 2 == 0 { random_case(edit rng) } else { extreme_case(edit rng) }
-    found = solve(case)
-    most = min(found.fracture, found.shear)
-    for _ in 0..30 {
-      (low, high) = (around(edit rng, found.collapse), around(edit rng, most))
-      if case.is_cleared(low, high) {
-        cleared_count += 1
-        expect found.collapse <= low and high <= most
-      }
-    }
-  }
-
-  expect cleared_count > 20_000
-}
-
-test "nearly every test is cleared for pressures just inside its own" {
-  var rng = random.new(13)
-  found = List
-    .filled_by(2000, _ => random_case(edit rng))
-    .map(case => (case, solve(case)))
-    .filter(((_, pressures)) => pressures.collapse < min(pressures.fracture, pressures.shear))
-  cleared = found.count(((case, pressures)) => {
-    case.is_cleared(pressures.collapse + 0.01, min(pressures.fracture, pressures.shear) - 0.01)
-  })
-
-  expect cleared > found.size * 9 / 10
-}
-
-test "a test isn't cleared within the search's rounding error, at the greatest friction" {
-  case = Case {
-    ..upright,
-    vertical: 7127.871187783051,
-    max_horizontal: 0.0,
-    min_horizontal: 0.0,
-    water: 0.0,
-    compressive: 0.0,
-    tensile: 10_000.0,
-    friction: 80.0,
-  }
-
-  expect not case.is_cleared(100.0, solve(case).shear + 1e-13)
 }
