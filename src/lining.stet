@@ -1,7 +1,8 @@
 // Groups the intervals into sections that can each be drilled with one fluid. A section is lined
 // with steel before the next one is drilled, so its limits no longer apply.
+import ./fluid { Density }
 import ./intervals { Interval, Status }
-import ./site { Density, Site }
+import ./site { Site }
 import ./units { Depth }
 import ./window { Window }
 

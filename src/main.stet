@@ -3,12 +3,13 @@ import cli
 import io
 import system
 import ./carry { Correlation }
+import ./fluid { Density }
 import ./hole { Hole }
 import ./input { BadTable }
 import ./intervals { Step }
 import ./lining { Mix }
 import ./report
-import ./site { Density, Settings, Site, Unjudged }
+import ./site { Settings, Site, Unjudged }
 import ./units { metres }
 
 // Finds the drilling fluid densities that keep a planned borehole from collapsing or cracking, and

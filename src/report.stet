@@ -2,10 +2,11 @@
 import unicode
 import ./layers { Layers, Run }
 import ./core_lists
+import ./fluid { Density }
 import ./hole { Hole }
 import ./intervals { Interval }
 import ./lining { Mix, Section }
-import ./site { Density, Settings, Site }
+import ./site { Settings, Site }
 import ./units { metres }
 import ./window { Limit }
 

@@ -1,6 +1,7 @@
 // All that's known of the hole and the ground, and the densities that suit one centimetre of it.
 import ./carry { Correlation }
 import ./cores { CoreTest, Zone, is_tested }
+import ./fluid { Density, density_for, max_density, pressure_for }
 import ./hole { Hole }
 import ./profile { Profile }
 import ./quick_check { QuickCheck }
@@ -28,9 +29,6 @@ pub fn Site.layer_band_at(self, level: Int) -> Band {
 
   if @correlation is some(given) { given.layers.band_at(level) } else { underground }
 }
-
-// The limit is the density of mercury, in kg/m3.
-pub type Density = Int where 0 <= it <= 13_500
 
 pub data Settings {
   margin: Density,    // How far a range stays from each failure.
@@ -240,7 +238,7 @@ pub fn Site.window_at(
   check = QuickCheck(load.stress, load.water)
   var window = deeper
   for at, core in reverse zone.tests {
-    invariant every density in 0..=13_500 {
+    invariant every density in 0..=max_density {
       if window.has(density) {
         deeper.has(density)
           and every done in zone.tests[at..] { @wall_passes(depth, done, settings.margin, density) }
@@ -284,7 +282,7 @@ pub fn Site.is_plainly_unsafe(
   load = conditions.load else return window.is_empty()
   for core in zone.tests {
     for limit in [nearby.low, nearby.high] {
-      invariant window.low.density >= 0 and window.high.density <= 13_500
+      invariant window.low.density >= 0 and window.high.density <= max_density
       invariant every density: Int { window.has(density) or @rules_out(depth, settings, density) }
 
       if window.is_empty() { return true }
@@ -293,7 +291,7 @@ pub fn Site.is_plainly_unsafe(
       here = conditions.column.between(pressures)
       prove core.top <= @hole.level_at(depth) < core.bottom
         and any other in @tests { identical(other, core) }
-      prove every density in 0..=13_500 {
+      prove every density in 0..=max_density {
         here.has(density) or @point_fails(depth, core, settings.margin, density)
       }
 
@@ -358,7 +356,7 @@ fn Site.conditions_at(self, depth: Depth, zone: Zone, settings: Settings) -> Con
 
 // Returns the most that joints would allow at a measured depth, if the stresses there were given.
 pub fn Site.joints_limit(self, depth: Depth, margin: Density) -> Int? {
-  claim every density in 0..=13_500 {
+  claim every density in 0..=max_density {
     (result is some(most) and density > most) == @opens_joints(depth, density + margin)
   }
 
@@ -372,7 +370,7 @@ data Column { depth: Depth, height: F64, margin: Density }
 
 // Both limits are rounded toward the safe side.
 fn Column.at_least(self, pressure: F64, cause: Cause, angle: F64? = none) -> Limit {
-  claim every density in -13_500..=13_500 {
+  claim every density in -max_density..=max_density {
     (density + @margin >= result.density) == reaches(density, @height, pressure)
   }
 
@@ -381,7 +379,7 @@ fn Column.at_least(self, pressure: F64, cause: Cause, angle: F64? = none) -> Lim
 }
 
 fn Column.at_most(self, pressure: F64, cause: Cause, angle: F64? = none) -> Limit {
-  claim every density in 0..=27_000 {
+  claim every density in 0..=2 * max_density {
     (density - @margin <= result.density) == stays_under(density, @height, pressure)
   }
 
@@ -390,7 +388,7 @@ fn Column.at_most(self, pressure: F64, cause: Cause, angle: F64? = none) -> Limi
 }
 
 fn Column.between(self, pressures: Pressures) -> Window {
-  claim every density in 0..=13_500 {
+  claim every density in 0..=max_density {
     result.has(density) == is_between(pressures, @height, @margin, density)
   }
 
@@ -412,16 +410,7 @@ fn Column.is_cleared(self, window: Window, check: QuickCheck, core: CoreTest) ->
 // Returns the pressure of a fluid that's `extra` heavier than the limit.
 fn Column.pressure_at(self, limit: Limit, extra: Int) -> F64 {
   if limit.failure is some(failure) and limit.is_unavoidable() { return failure.pressure }
-  (F64(limit.density) + F64(extra)) * gravity * @height / 1e8
-}
-
-const gravity = 9.80665
-
-// A density within a millionth of a whole one counts as that one, so that a float's error isn't
-// rounded into a whole kg/m3.
-fn density_for(megapascals: F64, height: F64) -> F64 {
-  density = megapascals * 1e6 / (gravity * height / 100.0)
-  if density.is_near(density.round(), 1e-6) { density.round() } else { density }
+  pressure_for(limit.density + extra, @height)
 }
 
 // The pressure is infinite for a wall that always fails, and its density is huge near the surface.

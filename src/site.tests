@@ -93,7 +93,7 @@ fn limit_from(cause: Cause, density: F64, depth: Depth, margin: Density) -> Limi
     water: water([(0, 0.0), (200_000, if cause == :water { pressure } else { 0.0 })]),
   }
 
-  settings = Settings { margin, heaviest: 13_500, is_jointed: cause == :joints }
+  settings = Settings { margin, heaviest: max_density, is_jointed: cause == :joints }
   window = site.window_at(depth, Zone { band: units.underground, tests: site.tests }, settings)
   if cause is :water | :collapse { window.low } else { window.high }
 }

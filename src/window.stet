@@ -1,4 +1,5 @@
 // A range of fluid densities, and what limits it at each end. Densities are whole kg/m3.
+import ./fluid { max_density }
 import ./units { Depth }
 
 pub table Cause | label: Str {
@@ -31,7 +32,7 @@ pub fn Window.of_fluids(heaviest: Int) -> Window {
 // This is wider than any range of fluids, so neither of its limits outlasts an overlap with one.
 pub const unlimited = Window {
   low: Limit { density: -1, cause: :empty_hole },
-  high: Limit { density: 13_501, cause: :heaviest },
+  high: Limit { density: max_density + 1, cause: :heaviest },
 }
 
 pub fn Window.has(self, density: Int) -> Bool { @low.density <= density <= @high.density }
