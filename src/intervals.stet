@@ -1,6 +1,8 @@
 // Divides the hole into intervals, and finds the range of densities for each.
+import ./centimetre
 import ./cores { Zone, is_tested }
 import ./profile
+import ./safety { is_safe_by_search, is_shown_safe, is_shown_unsafe }
 import ./site { Settings, Site, Unjudged }
 import ./units { Band, Depth, underground }
 import ./window { Window, unlimited }
@@ -69,10 +71,9 @@ spec fn is_stretch(site: Site, first: Depth, last: Depth) -> Bool {
     and every depth in first..=last { site.is_alike(level, site.hole.level_at(depth)) }
 }
 
-// The window lies within the range at this depth.
-spec fn is_allowed(site: Site, settings: Settings, window: Window, depth: Depth) -> Bool {
+spec fn is_range_shown_safe(site: Site, settings: Settings, window: Window, depth: Depth) -> Bool {
   every density in window.low.density..=window.high.density {
-    site.passes(depth, settings, density)
+    is_shown_safe(site, depth, settings, density)
   }
 }
 
@@ -81,8 +82,8 @@ spec fn is_judged(site: Site, settings: Settings, interval: Interval, depth: Dep
   any first in interval.top..=depth {
     any last in depth..interval.bottom {
       is_stretch(site, first, last)
-        and is_allowed(site, settings, interval.window, first)
-        and is_allowed(site, settings, interval.window, last)
+        and is_range_shown_safe(site, settings, interval.window, first)
+        and is_range_shown_safe(site, settings, interval.window, last)
     }
   }
 }
@@ -94,15 +95,16 @@ pub spec fn is_judged_throughout(site: Site, settings: Settings, interval: Inter
 // A density is only left out of the window if some centimetre of the interval rules it out.
 pub spec fn is_widest(site: Site, settings: Settings, interval: Interval) -> Bool {
   every density: Int {
-    interval.window.has(density)
-      or any depth in interval.top..interval.bottom { not site.allows(depth, settings, density) }
+    interval.window.has(density) or any depth in interval.top..interval.bottom {
+      not is_safe_by_search(site, depth, settings, density)
+    }
   }
 }
 
 // An interval only has no range if each of its centimetres has none.
 pub spec fn writes_off_no_more(site: Site, settings: Settings, interval: Interval) -> Bool {
   not interval.window.is_empty() or every depth in interval.top..interval.bottom {
-    every density: Int { site.rules_out(depth, settings, density) }
+    every density: Int { is_shown_unsafe(site, depth, settings, density) }
   }
 }
 
@@ -205,7 +207,7 @@ fn next_part(
   // A section only ends where none of its densities suits the very next centimetre.
   claim if succeeds and not unlined.can_join(result.window) {
     every density: Int {
-      if unlined.has(density) { site.rules_out(top, settings, density) }
+      if unlined.has(density) { is_shown_unsafe(site, top, settings, density) }
     }
   }
 
@@ -229,7 +231,7 @@ fn next_part(
   // many more can go with it.
   var part = assess_part(site, zones, top, top + 1, settings)
   prove every density: Int {
-    part.window.has(density) or site.rules_out(top, settings, density)
+    part.window.has(density) or is_shown_unsafe(site, top, settings, density)
   }
 
   if part.window.is_empty() { return part }
@@ -269,7 +271,7 @@ fn unsafe_bottom(
   claim if succeeds { top <= result <= limit }
   claim if succeeds {
     every depth in top..result {
-      every density: Int { site.rules_out(depth, settings, density) }
+      every density: Int { is_shown_unsafe(site, depth, settings, density) }
     }
   }
 
@@ -277,11 +279,11 @@ fn unsafe_bottom(
 
   if top == limit { return limit }
   zone = cores.zone_at(zones, site.hole.level_at(top))
-  if site.is_plainly_unsafe(top, zone, settings, nearby) {
+  if centimetre.is_plainly_unsafe(site, top, zone, settings, nearby) {
     return unsafe_bottom(site, zones, top + 1, limit, nearby, settings)
   }
 
-  window = site.window_at(top, zone, settings)
+  window = centimetre.window_at(site, top, zone, settings)
   if window.is_empty() { unsafe_bottom(site, zones, top + 1, limit, window, settings) } else { top }
 }
 
@@ -321,8 +323,11 @@ fn assess_part(
   }
 
   deeper = rest?.window else unlimited
-  var window = site.window_at(end - 1, zone, settings, deeper)
-  if top < end - 1 { window = site.window_at(top, zone, settings, window) }
+  var window = centimetre.window_at(site, end - 1, zone, settings, deeper)
+  if top < end - 1 {
+    window = centimetre.window_at(site, top, zone, settings, window)
+  }
+
   part = Interval {
     top,
     bottom: rest?.bottom else end,
@@ -335,12 +340,12 @@ fn assess_part(
   prove every density: Int {
     if window.has(density) {
       deeper.has(density)
-        and site.passes(top, settings, density)
-        and site.passes(end - 1, settings, density)
+        and is_shown_safe(site, top, settings, density)
+        and is_shown_safe(site, end - 1, settings, density)
     } else {
       not (deeper.has(density)
-        and site.allows(top, settings, density)
-        and site.allows(end - 1, settings, density))
+        and is_safe_by_search(site, top, settings, density)
+        and is_safe_by_search(site, end - 1, settings, density))
     }
   }
 
@@ -348,7 +353,7 @@ fn assess_part(
   proof if rest is some(below) { stays_judged(site, settings, below, part) }
   proof judges_stretch(site, settings, part, end - 1)
   prove every density: Int {
-    unlimited.has(density) or not site.allows(top, settings, density)
+    unlimited.has(density) or not is_safe_by_search(site, top, settings, density)
   }
 
   part
@@ -370,8 +375,8 @@ proof fn stays_judged(site: Site, settings: Settings, part: Interval, whole: Int
 proof fn judges_stretch(site: Site, settings: Settings, part: Interval, last: Depth) {
   claim if last < part.bottom
       and is_stretch(site, part.top, last)
-      and is_allowed(site, settings, part.window, part.top)
-      and is_allowed(site, settings, part.window, last) {
+      and is_range_shown_safe(site, settings, part.window, part.top)
+      and is_range_shown_safe(site, settings, part.window, last) {
     every depth in part.top..=last { is_judged(site, settings, part, depth) }
   }
 }

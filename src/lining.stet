@@ -1,7 +1,9 @@
 // Groups the intervals into sections that can each be drilled with one fluid. A section is lined
 // with steel before the next one is drilled, so its limits no longer apply.
+import ./centimetre
 import ./fluid { Density }
 import ./intervals { Interval, Status }
+import ./safety { opens_joints }
 import ./site { Site }
 import ./units { Depth }
 import ./window { Window }
@@ -156,10 +158,10 @@ pub fn Section.exceeded_limit(self, density: Density, site: Site, margin: Densit
       invariant most <= above and every other in 0..=density {
         (other > most)
           == (other > above
-            or any done in interval.top..depth { site.opens_joints(done, other + margin) })
+            or any done in interval.top..depth { opens_joints(site, done, other + margin) })
       }
 
-      if site.joints_limit(depth, margin) is some(limit) { most = min(most, limit) }
+      if centimetre.joints_limit(site, depth, margin) is some(limit) { most = min(most, limit) }
     }
   }
 
@@ -173,7 +175,7 @@ pub spec fn Section.may_crack(self, density: Int, site: Site, margin: Density) -
 
 spec fn may_crack_at(interval: Interval, density: Int, site: Site) -> Bool {
   not interval.is_tested
-    and any depth in interval.top..interval.bottom { site.opens_joints(depth, density) }
+    and any depth in interval.top..interval.bottom { opens_joints(site, depth, density) }
 }
 
 pub fn Section.status(self) -> Status {

@@ -1,11 +1,12 @@
 // Sets the ranges of random winding holes against the model of the wall.
 import random
+import ./centimetre
 import ./cores { zone_at, zones_in }
 import ./intervals { Interval, assess }
 import ./lining
 import ./trials { Trial, deep_trial, jagged_trial, short_trial }
 import ./units { underground }
-import ./window { Cause, Window }
+import ./window { Cause }
 
 test "a safe range holds every centimetre of its interval, and is no narrower than it must be" {
   set_time_limit(120s)
@@ -95,7 +96,7 @@ fn narrowed(trial: Trial, window: Window, top: Int, bottom: Int) -> Window {
   var left = window
   for depth in max(top, 0)..min(bottom, site.hole.planned_depth) {
     zone = zone_at(zones, site.hole.level_at(depth))
-    left = left.overlap(site.window_at(depth, zone, settings))
+    left = left.overlap(centimetre.window_at(site, depth, zone, settings))
   }
 
   left

@@ -1,6 +1,7 @@
 // Random sites, and a slow model of what a fluid does in them. The model looks up its own tests and
 // readings, and shares only the hole's geometry with the program.
 import random
+import ./centimetre
 import ./cores { CoreTest, Zone }
 import ./hole { Hole, Station }
 import ./intervals { Step }
@@ -208,7 +209,7 @@ pub fn Trial.plain_window_at(self, depth: Int) -> Window {
 }
 
 fn Trial.window_with(self, tests: [CoreTest], depth: Int) -> Window {
-  Site { ..@site, tests }.window_at(depth, Zone { band: underground, tests }, @settings)
+  centimetre.window_at(Site { ..@site, tests }, depth, Zone { band: underground, tests }, @settings)
 }
 
 // Returns how far the centimetre at this depth is past failing, opening its joints or letting water

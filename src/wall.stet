@@ -18,6 +18,9 @@ pub data Strength {
   poisson: PoissonRatio,
 }
 
+// What acts on the wall.
+pub data Load { stress: HoleStress, water: F64 }
+
 // The fluid pressures, in MPa, between which the whole wall stands. If it fails in one of these
 // ways at any pressure, `collapse` is infinity, or `fracture` or `shear` is minus infinity.
 pub data Pressures {

@@ -1,11 +1,13 @@
 import random
-import ./hole { Station }
-import ./profile { Reading }
+import ./hole { Hole, Station }
+import ./profile { Profile, Reading }
 import ./samples { core, no_margin, upright_site, water }
+import ./stress { GroundStress }
+import ./window { Cause, Limit }
 
 fn limits(site: Site, depth: Depth, settings: Settings = no_margin) -> Text {
   zone = cores.zone_at(cores.zones_in(units.underground, site.tests), site.hole.level_at(depth))
-  Window { low, high } = site.window_at(depth, zone, settings)
+  Window { low, high } = window_at(site, depth, zone, settings)
   "{low.cause.name} {low.density}, {high.cause.name} {high.density}"
 }
 
@@ -94,7 +96,7 @@ fn limit_from(cause: Cause, density: F64, depth: Depth, margin: Density) -> Limi
   }
 
   settings = Settings { margin, heaviest: max_density, is_jointed: cause == :joints }
-  window = site.window_at(depth, Zone { band: units.underground, tests: site.tests }, settings)
+  window = window_at(site, depth, Zone { band: units.underground, tests: site.tests }, settings)
   if cause is :water | :collapse { window.low } else { window.high }
 }
 
