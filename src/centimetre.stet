@@ -66,7 +66,7 @@ pub fn window_at(
     invariant identical(window.high, deeper.high)
       or site.is_source_of(window.high, depth, depth + 1)
 
-    if conditions.column.is_cleared(window, check, core) { continue }
+    if conditions.column.is_cleared(window, check, core.strength) { continue }
     pressures = wall.failure_pressures(load.stress, load.water, core.strength)
     window = conditions.column.between(pressures).overlap(window)
   }

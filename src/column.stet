@@ -1,10 +1,9 @@
 // Turns the pressures at which the ground fails into limits on the density, with the margin.
-import ./cores { CoreTest }
 import ./fluid { Density, density_for, max_density, pressure_for }
 import ./quick_check { QuickCheck }
-import ./safety { is_between, reaches, stays_under }
+import ./safety { is_between, quick_check_clears, reaches, stays_under }
 import ./units { Depth }
-import ./wall { Pressures }
+import ./wall { Pressures, Strength }
 import ./window { Cause, Failure, Limit, Window }
 
 // The still fluid that fills the hole above a measured depth. Its height is in centimetres.
@@ -40,18 +39,28 @@ pub fn Column.between(self, pressures: Pressures) -> Window {
   }.below(@at_most(pressures.fracture, :fracture, pressures.fracture_angle))
 }
 
-// Returns true only if this test has no limit that's tighter than the window's.
-pub fn Column.is_cleared(self, window: Window, check: QuickCheck, core: CoreTest) -> Bool {
+// Returns true only if rock of this strength has no limit that's tighter than the window's.
+pub fn Column.is_cleared(self, window: Window, check: QuickCheck, strength: Strength) -> Bool {
+  claim every density: Int {
+    if result and window.has(density) {
+      quick_check_clears(check, strength, @height, @margin, density)
+    }
+  }
+
   check.clears(
-    core.strength,
-    @pressure_at(window.low, -@margin),
-    @pressure_at(window.high, @margin),
+    strength,
+    @pressure_at(window, window.low, -@margin),
+    @pressure_at(window, window.high, @margin),
   )
 }
 
-// Returns the pressure of a fluid that's `extra` heavier than the limit.
-fn Column.pressure_at(self, limit: Limit, extra: Int) -> F64 {
-  if limit.failure is some(failure) and limit.is_unavoidable() { return failure.pressure }
+// Returns the pressure of a fluid that's `extra` heavier than one of the window's limits. A failure
+// that no fluid avoids has an infinite pressure, and always leaves its window empty.
+fn Column.pressure_at(self, window: Window, limit: Limit, extra: Int) -> F64 {
+  if window.is_empty() and limit.is_unavoidable() and limit.failure is some(failure) {
+    return failure.pressure
+  }
+
   pressure_for(limit.density + extra, @height)
 }
 

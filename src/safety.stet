@@ -7,15 +7,13 @@
 // - `is_safe_by_search` accepts only the search.
 // - `is_shown_safe` accepts the search or the quick check.
 // - `is_shown_unsafe` accepts the search or one point.
-import ./column { Column }
 import ./cores { CoreTest }
-import ./fluid { Density, density_for }
+import ./fluid { Density, density_for, pressure_for }
 import ./profile
 import ./quick_check { QuickCheck }
 import ./site { Settings, Site }
 import ./units { Depth }
-import ./wall { Load, Pressures }
-import ./window { Window }
+import ./wall { Load, Pressures, Strength }
 
 // This density keeps the margin from every way of failing that's known at this measured depth.
 pub spec fn is_safe_by_search(site: Site, depth: Depth, settings: Settings, density: Int) -> Bool {
@@ -102,9 +100,31 @@ pub spec fn search_or_quick_check_clears(
 ) -> Bool {
   opaque
   load = load_at(site, depth) else return false
-  column = Column { depth, height: site.hole.vertical_at(depth), margin }
-  search_clears(site, depth, core, margin, density) or any window: Window {
-    window.has(density) and column.is_cleared(window, QuickCheck(load.stress, load.water), core)
+  search_clears(site, depth, core, margin, density)
+    or quick_check_clears(
+      QuickCheck(load.stress, load.water),
+      core.strength,
+      site.hole.vertical_at(depth),
+      margin,
+      density,
+    )
+}
+
+// The quick check finds that the wall stands from one fluid to another, and this density is at
+// least the margin inside both.
+pub spec fn quick_check_clears(
+  check: QuickCheck,
+  strength: Strength,
+  height: F64,
+  margin: Density,
+  density: Int,
+) -> Bool {
+  any lightest: Int {
+    any heaviest: Int {
+      lightest <= density - margin
+        and density + margin <= heaviest
+        and check.clears(strength, pressure_for(lightest, height), pressure_for(heaviest, height))
+    }
   }
 }
 

@@ -6,7 +6,7 @@ import ./intervals { Interval, assess }
 import ./lining
 import ./trials { Trial, deep_trial, jagged_trial, short_trial }
 import ./units { underground }
-import ./window { Cause }
+import ./window { Cause, Window }
 
 test "a safe range holds every centimetre of its interval, and is no narrower than it must be" {
   set_time_limit(120s)
