@@ -1,4 +1,10 @@
 // Divides the hole into intervals, and finds the range of densities for each.
+//
+// The hole is cut at three sizes. Each stays in one zone and one layer.
+// - A stretch is short enough to be judged by its first and last centimetres.
+// - A part is a run of stretches within one metre. The hole is judged a part at a time, and a part
+//   is cut short where its section ends. It's held in an Interval, since it may begin one.
+// - An interval is a run of parts, and is a row of the report.
 import ./centimetre
 import ./cores { Zone, is_tested }
 import ./profile
@@ -180,13 +186,20 @@ fn can_extend(last: Interval, part: Interval, step: Step) -> Bool {
     and part.is_tested == last.is_tested
 }
 
-// What holds of an interval wherever the hole is cut.
+// What holds of a part or an interval, wherever the hole is cut.
 spec fn is_sound(site: Site, settings: Settings, interval: Interval) -> Bool {
   is_marked_truly(site, interval)
     and is_in_its_layer(site, interval)
     and guesses_nothing(site, interval)
     and is_judged_throughout(site, settings, interval)
     and is_widest(site, settings, interval)
+}
+
+// No density in the window suits the centimetre at this depth.
+spec fn runs_out_at(site: Site, settings: Settings, window: Window, depth: Depth) -> Bool {
+  every density: Int {
+    if window.has(density) { is_shown_unsafe(site, depth, settings, density) }
+  }
 }
 
 // Returns the rest of this metre of the zone, or as much of it as belongs in one section.
@@ -206,42 +219,115 @@ fn next_part(
 
   // A section only ends where none of its densities suits the very next centimetre.
   claim if succeeds and not unlined.can_join(result.window) {
-    every density: Int {
-      if unlined.has(density) { is_shown_unsafe(site, top, settings, density) }
-    }
+    runs_out_at(site, settings, unlined, top)
   }
 
   claim if fails Unjudged(unjudged) { site.has_problem(unjudged) }
 
+  metre = assess_rest_of_metre(site, zones, top, settings)
+  if unlined.meets(metre.window) { return metre }
+  unsafe_start(site, zones, metre, settings)
+    else drillable_start(site, zones, metre, unlined, settings)
+}
+
+// Like `assess_part`, this stops early at the edge of a zone or a layer.
+fn assess_rest_of_metre(site: Site, zones: [Zone], top: Depth, settings: Settings) -> Interval {
+  proved require cores.divides(zones, underground, site.tests)
+  proved require top < site.hole.planned_depth
+  claim if succeeds { top == result.top < result.bottom <= site.hole.planned_depth }
+  claim if succeeds { is_sound(site, settings, result) }
+  claim if fails Unjudged(unjudged) { site.has_problem(unjudged) }
+
   next_metre = min(top + 100 - top % 100, site.hole.planned_depth)
-  whole = assess_part(site, zones, top, next_metre, settings) catch e {
-    // The shallowest problem is the one to name.
-    for depth in top..e.depth { _ = assess_part(site, zones, depth, depth + 1, settings) }
-    fail e
+  assess_part(site, zones, top, next_metre, settings) catch e {
+    fail shallowest_problem(site, zones, top, e, settings)
+  }
+}
+
+// A part is judged from the bottom up, but a user has to be told where a problem begins.
+fn shallowest_problem(
+  site: Site,
+  zones: [Zone],
+  top: Depth,
+  found: Unjudged,
+  settings: Settings,
+) -> Unjudged {
+  proved require cores.divides(zones, underground, site.tests)
+  proved require site.has_problem(found)
+  claim site.has_problem(result)
+
+  for depth in top..found.depth {
+    _ = assess_part(site, zones, depth, depth + 1, settings) catch e { return e }
   }
 
-  if unlined.meets(whole.window) { return whole }
-  if whole.window.is_empty() {
-    bottom = unsafe_bottom(site, zones, top, whole.bottom, whole.window, settings)
-    if bottom == whole.bottom { return whole }
-    if bottom > top { return assess_part(site, zones, top, bottom, settings) }
+  found
+}
+
+// Returns the centimetres at the top of the metre that no density suits, if there are any.
+fn unsafe_start(site: Site, zones: [Zone], metre: Interval, settings: Settings) -> Interval? {
+  proved require cores.divides(zones, underground, site.tests)
+  proved require metre.top < metre.bottom <= site.hole.planned_depth
+  proved require is_sound(site, settings, metre)
+  claim if succeeds and result is some(part) {
+    metre.top == part.top < part.bottom <= metre.bottom
+      and is_sound(site, settings, part)
+      and every depth in part.top..part.bottom {
+        every density: Int { is_shown_unsafe(site, depth, settings, density) }
+      }
   }
 
-  // The first centimetre stays in the section above if it can. Then this finds, by halving, how
-  // many more can go with it.
+  claim if fails Unjudged(unjudged) { site.has_problem(unjudged) }
+
+  if not metre.window.is_empty() { return none }
+  bottom = unsafe_bottom(site, zones, metre.top, metre.bottom, metre.window, settings)
+  if bottom == metre.top {
+    none
+  } else if bottom == metre.bottom {
+    metre
+  } else {
+    assess_part(site, zones, metre.top, bottom, settings)
+  }
+}
+
+// Returns as much of the metre as can share a section with its first centimetre. That stays in the
+// section above if it can, and otherwise begins a new one.
+fn drillable_start(
+  site: Site,
+  zones: [Zone],
+  metre: Interval,
+  unlined: Window,
+  settings: Settings,
+) -> Interval {
+  proved require cores.divides(zones, underground, site.tests)
+  proved require metre.top < metre.bottom <= site.hole.planned_depth
+  proved require is_sound(site, settings, metre)
+  claim if succeeds { metre.top == result.top < result.bottom <= metre.bottom }
+  claim if succeeds { is_sound(site, settings, result) }
+  claim if succeeds { writes_off_no_more(site, settings, result) }
+  claim if succeeds and not unlined.can_join(result.window) {
+    runs_out_at(site, settings, unlined, metre.top)
+  }
+
+  claim if fails Unjudged(unjudged) { site.has_problem(unjudged) }
+
+  top = metre.top
   var part = assess_part(site, zones, top, top + 1, settings)
   prove every density: Int {
     part.window.has(density) or is_shown_unsafe(site, top, settings, density)
   }
 
-  if part.window.is_empty() { return part }
   room = if unlined.meets(part.window) { unlined } else { unlimited }
-  if room.meets(whole.window) { return whole }
-  var fits = top + 1, too_deep = whole.bottom
+  if room.meets(metre.window) { return metre }
+
+  // A range only narrows as a part gets longer, so halving finds where it runs out.
+  var fits = top + 1, too_deep = metre.bottom
   while too_deep - fits > 1 {
     invariant top < fits
-      and too_deep <= whole.bottom
-      and top == part.top < part.bottom <= whole.bottom
+      and too_deep <= metre.bottom
+      and top == part.top < part.bottom <= metre.bottom
+
+    // Without this, the proof takes a long search.
+    invariant writes_off_no_more(site, settings, part)
 
     middle = (fits + too_deep) / 2
     longer = assess_part(site, zones, top, middle, settings)
@@ -256,19 +342,19 @@ fn next_part(
   part
 }
 
-// Returns the first centimetre from `top` that some density suits, or else `limit`. One may lie
+// Returns the first centimetre from `top` that some density suits, or else `farthest`. One may lie
 // between two that are unsafe, so each has to be looked at.
 fn unsafe_bottom(
   site: Site,
   zones: [Zone],
   top: Depth,
-  limit: Depth,
+  farthest: Depth,
   nearby: Window,
   settings: Settings,
 ) -> Depth {
   proved require cores.divides(zones, underground, site.tests)
-  proved require top <= limit <= site.hole.planned_depth
-  claim if succeeds { top <= result <= limit }
+  proved require top <= farthest <= site.hole.planned_depth
+  claim if succeeds { top <= result <= farthest }
   claim if succeeds {
     every depth in top..result {
       every density: Int { is_shown_unsafe(site, depth, settings, density) }
@@ -277,47 +363,42 @@ fn unsafe_bottom(
 
   claim if fails Unjudged(unjudged) { site.has_problem(unjudged) }
 
-  if top == limit { return limit }
+  if top == farthest { return farthest }
   zone = cores.zone_at(zones, site.hole.level_at(top))
   if centimetre.is_plainly_unsafe(site, top, zone, settings, nearby) {
-    return unsafe_bottom(site, zones, top + 1, limit, nearby, settings)
+    return unsafe_bottom(site, zones, top + 1, farthest, nearby, settings)
   }
 
   window = centimetre.window_at(site, top, zone, settings)
-  if window.is_empty() { unsafe_bottom(site, zones, top + 1, limit, window, settings) } else { top }
+  if window.is_empty() {
+    unsafe_bottom(site, zones, top + 1, farthest, window, settings)
+  } else {
+    top
+  }
 }
 
-// Judges the stretches from `top` down to `limit`, or to the edge of a zone or a layer if that
+// Judges the stretches from `top` down to `farthest`, or to the edge of a zone or a layer if that
 // comes first. The deepest is judged first, so that the others only need a search where they're
 // worse.
-//
-// A stretch is short enough to be judged by its first and last centimetres. If nothing turns,
-// that's exact: the stresses and the fluid's pressure all change linearly along it, and the
-// stresses that rock withstands are a convex set. So a stretch ends at each reading and station,
-// turns little, and never goes deeper or shallower than its ends.
 fn assess_part(
   site: Site,
   zones: [Zone],
   top: Depth,
-  limit: Depth,
+  farthest: Depth,
   settings: Settings,
 ) -> Interval {
   proved require cores.divides(zones, underground, site.tests)
-  proved require top < limit <= site.hole.planned_depth
-  claim if succeeds { top == result.top < result.bottom <= limit }
-  claim if succeeds { is_marked_truly(site, result) }
-  claim if succeeds { is_in_its_layer(site, result) }
-  claim if succeeds { guesses_nothing(site, result) }
-  claim if succeeds { is_judged_throughout(site, settings, result) }
-  claim if succeeds { is_widest(site, settings, result) }
+  proved require top < farthest <= site.hole.planned_depth
+  claim if succeeds { top == result.top < result.bottom <= farthest }
+  claim if succeeds { is_sound(site, settings, result) }
   claim if fails Unjudged(unjudged) { site.has_problem(unjudged) }
 
   level = site.hole.level_at(top)
   zone = cores.zone_at(zones, level)
   band = zone.band.overlap(site.layer_band_at(level))
-  end = stretch_bottom(site, top, limit, band)
-  rest: Interval? = if end < limit and band.has(site.hole.level_at(end)) {
-    assess_part(site, zones, end, limit, settings)
+  end = stretch_bottom(site, top, farthest, band)
+  rest: Interval? = if end < farthest and band.has(site.hole.level_at(end)) {
+    assess_part(site, zones, end, farthest, settings)
   } else {
     none
   }
@@ -350,6 +431,8 @@ fn assess_part(
   }
 
   prove is_stretch(site, top, end - 1)
+  prove is_marked_truly(site, part)
+  prove guesses_nothing(site, part)
   proof if rest is some(below) { stays_judged(site, settings, below, part) }
   proof judges_stretch(site, settings, part, end - 1)
   prove every density: Int {
@@ -381,9 +464,13 @@ proof fn judges_stretch(site: Site, settings: Settings, part: Interval, last: De
   }
 }
 
-fn stretch_bottom(site: Site, top: Depth, limit: Depth, within: Band) -> Depth {
-  proved require top < limit <= site.hole.planned_depth
-  claim top < result <= limit
+// If nothing turns, judging a stretch by its ends is exact: the stresses and the fluid's pressure
+// all change linearly along it, and the stresses that rock withstands are a convex set. So a
+// stretch ends at each reading and station, turns little, and never goes deeper or shallower than
+// its ends.
+fn stretch_bottom(site: Site, top: Depth, farthest: Depth, within: Band) -> Depth {
+  proved require top < farthest <= site.hole.planned_depth
+  claim top < result <= farthest
   claim result <= site.hole.leg_at(top).bottom and result - top <= 100
   claim site.hole.is_descending_at(top) == site.hole.is_descending_at(result - 1)
   claim every depth in top..result {
@@ -394,9 +481,9 @@ fn stretch_bottom(site: Site, top: Depth, limit: Depth, within: Band) -> Depth {
 
   level = site.hole.level_at(top)
   band = within.overlap(site.stresses.band_at(level)).overlap(site.water.band_at(level))
-  farthest = min(top + longest_stretch(site, top, level), limit)
+  reach = min(top + longest_stretch(site, top, level), farthest)
   var bottom = top + 1
-  while bottom < farthest and band.has(site.hole.level_at(bottom)) { bottom += 1 }
+  while bottom < reach and band.has(site.hole.level_at(bottom)) { bottom += 1 }
 
   is_descending = site.hole.is_descending_at(top)
   while site.hole.is_descending_at(bottom - 1) != is_descending { bottom -= 1 }
