@@ -1,15 +1,14 @@
-// Reads the CSV tables. Columns are found by name, and any others are ignored.
+// The columns and the rules of each table that a user gives.
 import csv
 import ./layers { Layers, Run }
 import ./carry { OldTest }
 import ./cores { CoreTest }
+import ./csv_table { BadTable, Table, has_line_break, parse_table }
 import ./hole { Hole, Station }
 import ./profile { Profile, Reading, Span, is_quarter_turn }
 import ./stress { GroundStress }
 import ./units { Azimuth, Depth, Inclination, Megapascals }
 import ./wall { FrictionAngle, PoissonRatio, Strength }
-
-pub data BadTable { message: Text }
 
 // Its units are the centimetres of a Depth.
 type Metres = Decimal(2) where 0 <= it <= 100_000, "must be from 0 to 100000 m"
@@ -26,7 +25,7 @@ data CoreRow {
 CoreRow is csv.Csv
 
 pub fn read_cores(text: Str) -> List<CoreTest> {
-  read_table<CoreRow>(text).rows.map(row => CoreTest {
+  parse_table<CoreRow>(text).rows.map(row => CoreTest {
     top: row.top_tvd_m.units,
     bottom: row.bottom_tvd_m.units,
     strength: Strength {
@@ -53,7 +52,7 @@ const past_old_end = "this goes beyond the end of the old path"
 
 // `old_end` is the old hole's length.
 pub fn read_old_cores(text: Str, old_end: Depth) -> List<OldTest> {
-  given = read_table<OldCoreRow>(text)
+  given = parse_table<OldCoreRow>(text)
   if given.rows.find_where(row => row.bottom_md_m.units > old_end) is some(index) {
     fail given.bad_row(index, past_old_end)
   }
@@ -80,8 +79,8 @@ data StressRow {
 StressRow is csv.Csv
 
 pub fn read_stresses(text: Str) -> Profile<GroundStress> {
-  given = read_table<StressRow>(text)
-  stresses = given.profile(row => Reading {
+  given = parse_table<StressRow>(text)
+  stresses = profile_of(given, row => Reading {
     depth: row.tvd_m.units,
     value: GroundStress {
       vertical: row.vertical_mpa,
@@ -109,20 +108,29 @@ data WaterRow { tvd_m: Metres, pressure_mpa: Megapascals }
 WaterRow is csv.Csv
 
 pub fn read_water(text: Str) -> Profile<F64> {
-  read_table<WaterRow>(text)
-    .profile(row => Reading { depth: row.tvd_m.units, value: F64(row.pressure_mpa) })
+  given = parse_table<WaterRow>(text)
+  profile_of(given, row => Reading { depth: row.tvd_m.units, value: F64(row.pressure_mpa) })
+}
+
+fn profile_of<Row, T>(given: Table<Row>, reading: fn(Row) -> Reading<T>) -> Profile<T> {
+  Profile.new(given.rows.map(reading)) catch e {
+    fail given.bad_row(
+      e.index,
+      "depths must increase, though one may be given twice to make a step",
+    )
+  }
 }
 
 data PathRow { md_m: Metres, inclination_deg: Inclination, azimuth_deg: Azimuth }
 
 PathRow is csv.Csv
 
-pub fn read_path(text: Str) -> Hole { hole_along(read_table<PathRow>(text)) }
+pub fn read_path(text: Str) -> Hole { hole_along(parse_table<PathRow>(text)) }
 
 // An arc between two stations that point downward does so throughout, so every part of the old
 // hole has some vertical thickness.
 pub fn read_old_path(text: Str) -> Hole {
-  path = read_table<PathRow>(text)
+  path = parse_table<PathRow>(text)
   if path.rows.find_where(row => row.inclination_deg >= 90.0) is some(index) {
     fail path.bad_row(index, "the old hole must be inclined at less than 90 degrees")
   }
@@ -154,7 +162,7 @@ data LayerRow {
 LayerRow is csv.Csv
 
 pub fn read_layers(text: Str, old_end: Depth) -> Layers {
-  given = read_table<LayerRow>(text)
+  given = parse_table<LayerRow>(text)
   var rows = List<layers.Row>()
   for i, row in given.rows {
     rows.push(layer_row(row, old_end) catch e { fail given.bad_row(i, e.message) })
@@ -180,97 +188,11 @@ fn layer_row(row: LayerRow, old_end: Depth) -> layers.Row {
   layers.Row { name: row.name, old_depths, new_depths }
 }
 
-// From line feed to carriage return, and Unicode's next line, line and paragraph separators.
-fn has_line_break(text: Str) -> Bool {
-  text.chars.any(c => Int(c) is 0x0a..=0x0d | 0x85 | 0x2028 | 0x2029)
-}
-
 fn depth_pair(top: Metres?, bottom: Metres?, top_name: Str, bottom_name: Str) -> Run? {
   match (top, bottom) {
     (none, none) => none
     (some(upper), some(lower)) if upper < lower => Run { top: upper.units, bottom: lower.units }
     (some(_), some(_)) => fail BadTable { message: "{bottom_name} must be deeper than {top_name}" }
     else => fail BadTable { message: "give both {top_name} and {bottom_name}, or neither" }
-  }
-}
-
-// `lines` has the line on which each row begins.
-data Table<Row> { rows: List<Row>, lines: List<Int> }
-
-fn read_table<Row: csv.Csv + Owned>(text: Str) -> Table<Row> {
-  hiding = line_that_hides_a_row(text) catch e { fail BadTable { message: "{e}" } }
-  if hiding is some(line) {
-    problem = "a quoted cell seems to hold another row, as ditto marks (\") would make it"
-    fail BadTable { message: "{problem}, on line {line}" }
-  }
-
-  wanted = csv.column_names<Row>()
-  numbered = number_other_columns(text, wanted) catch e { fail BadTable { message: "{e}" } }
-  var reader = csv.named_reader(numbered, ',') catch e { fail BadTable { message: "{e}" } }
-  reader.rename_columns(name => plain_name(name)) catch e { fail BadTable { message: "{e}" } }
-
-  missing = wanted.filter(name => not reader.names.has(name)).join(", ")
-  if not missing.is_empty() {
-    fail BadTable { message: "the first row has to name {missing}" }
-  }
-
-  var rows = List<Row>(), lines = List<Int>()
-  {
-    while reader.next() {
-      if reader.row.all(cell => cell.is_blank()) { continue }  // Spreadsheets export these.
-      rows.push(reader.decode<Row>(csv.RecordOptions { trim_cells: true }))
-      lines.push(reader.line)
-    }
-  } catch e {
-    fail BadTable { message: "{e}" }
-  }
-
-  Table { rows, lines }
-}
-
-// A ditto mark opens a quote, which takes in all that lies before the next one.
-fn line_that_hides_a_row(text: Str) -> Int? {
-  var reader = csv.reader(text, ',')
-  if not (text.has('"') and reader.next()) { return none }
-  separators = reader.row.size - 1
-  while not hides_a_row(reader.row, separators) {
-    if not reader.next() { return none }
-  }
-
-  reader.line
-}
-
-fn hides_a_row(cells: [Text], separators: Int) -> Bool {
-  // Two ditto marks on one line take some of the commas, in a cell that begins with one.
-  taken = cells.sum(cell => {
-    if cell.trim().starts_with(",") and not has_line_break(cell) { cell.count(",") } else { 0 }
-  })
-
-  cells.any(cell => has_line_break(cell) and cell.count(",") + taken >= separators)
-}
-
-fn plain_name(heading: Str) -> Text { heading.trim().lower_ascii() }
-
-// The reader refuses any two columns that share a name, so this tells apart those that aren't read.
-// Each keeps its heading, since a line break in one counts toward the line numbers.
-fn number_other_columns(text: Str, wanted: [Text]) -> Text {
-  var reader = csv.reader(text, ','), changes = List<csv.Change>()
-  if not reader.next() { return text }
-  for i, heading in reader.row {
-    if not wanted.has(plain_name(heading)) {
-      changes.push(:set(reader.row_number, i, "{i} {heading}"))
-    }
-  }
-
-  csv.with_changes(text, csv.Writer.for_programs(','), changes)
-}
-
-fn Table.bad_row<Row>(self, index: Int, problem: Str) -> BadTable {
-  BadTable { message: "{problem}, on line {@lines[index]}" }
-}
-
-fn Table.profile<Row, T>(self, reading: fn(Row) -> Reading<T>) -> Profile<T> {
-  Profile.new(@rows.map(reading)) catch e {
-    fail @bad_row(e.index, "depths must increase, though one may be given twice to make a step")
   }
 }

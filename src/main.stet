@@ -3,9 +3,10 @@ import cli
 import io
 import system
 import ./carry { Correlation }
+import ./csv_table { BadTable }
 import ./fluid { Density }
 import ./hole { Hole }
-import ./input { BadTable }
+import ./input
 import ./intervals { Step }
 import ./lining { Mix }
 import ./report
@@ -35,7 +36,7 @@ Options is cli.Cli
 
 data Refusal { message: Text }
 
-fn read_table<T: Owned>(file: cli.File, read: fn(Str) -> T fails BadTable) -> T {
+fn read_input<T: Owned>(file: cli.File, read: fn(Str) -> T fails BadTable) -> T {
   text = io.read_text(file.path()) catch e { fail Refusal { message: e.unquoted() } }
   read(text) catch e { fail Refusal { message: "{file.text()}: {e.message}" } }
 }
@@ -43,7 +44,7 @@ fn read_table<T: Owned>(file: cli.File, read: fn(Str) -> T fails BadTable) -> T 
 fn read_correlation(options: Options) -> Correlation? {
   layers_file = try options.layers
   old_hole = if options.old_path is some(file) {
-    read_table(file, text => input.read_old_path(text))
+    read_input(file, text => input.read_old_path(text))
   } else {
     Hole.straight_down()
   }
@@ -51,8 +52,8 @@ fn read_correlation(options: Options) -> Correlation? {
   old_end = old_hole.planned_depth
   Correlation {
     old_hole,
-    old_tests: read_table(options.cores, text => input.read_old_cores(text, old_end)),
-    layers: read_table(layers_file, text => input.read_layers(text, old_end)),
+    old_tests: read_input(options.cores, text => input.read_old_cores(text, old_end)),
+    layers: read_input(layers_file, text => input.read_layers(text, old_end)),
   }
 }
 
@@ -93,14 +94,14 @@ fn run(options: Options) -> Text {
   tests = if correlation is some(given) {
     given.carried_tests()
   } else {
-    read_table(options.cores, text => input.read_cores(text))
+    read_input(options.cores, text => input.read_cores(text))
   }
 
   site = Site {
     tests,
-    stresses: read_table(options.stresses, text => input.read_stresses(text)),
-    water: read_table(options.water, text => input.read_water(text)),
-    hole: read_table(options.path, text => input.read_path(text)),
+    stresses: read_input(options.stresses, text => input.read_stresses(text)),
+    water: read_input(options.water, text => input.read_water(text)),
+    hole: read_input(options.path, text => input.read_path(text)),
     correlation,
   }
 
