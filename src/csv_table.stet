@@ -14,6 +14,11 @@ pub fn Table.bad_row<Row>(self, index: Int, problem: Str) -> BadTable {
   bad_line(@lines[index], problem)
 }
 
+// Names the first row that has the problem.
+pub fn Table.refuse_any<Row>(self, problem: Str, has_problem: fn(Row) -> Bool) {
+  if @rows.find_where(has_problem) is some(index) { fail @bad_row(index, problem) }
+}
+
 fn bad_line(line: Int, problem: Str) -> BadTable {
   BadTable { message: "{problem}, on line {line}" }
 }

@@ -13,6 +13,8 @@ import ./wall { FrictionAngle, PoissonRatio, Strength }
 // Its units are the centimetres of a Depth.
 type Metres = Decimal(2) where 0 <= it <= 100_000, "must be from 0 to 100000 m"
 
+// The two tables of cores each list all their columns. If they shared a `format.Flat`, a row with
+// two bad cells wouldn't always be refused for the first.
 data CoreRow {
   top_tvd_m: Metres,
   bottom_tvd_m: Metres,
@@ -23,19 +25,6 @@ data CoreRow {
 } where top_tvd_m < bottom_tvd_m, "bottom_tvd_m must be deeper than top_tvd_m"
 
 CoreRow is csv.Csv
-
-pub fn read_cores(text: Str) -> List<CoreTest> {
-  parse_table<CoreRow>(text).rows.map(row => CoreTest {
-    top: row.top_tvd_m.units,
-    bottom: row.bottom_tvd_m.units,
-    strength: Strength {
-      compressive: row.ucs_mpa,
-      tensile: row.tensile_mpa,
-      friction: row.friction_deg,
-      poisson: row.poisson,
-    },
-  })
-}
 
 data OldCoreRow {
   top_md_m: Metres,
@@ -48,23 +37,32 @@ data OldCoreRow {
 
 OldCoreRow is csv.Csv
 
+fn strength_of(
+  compressive: Megapascals,
+  tensile: Megapascals,
+  friction: FrictionAngle,
+  poisson: PoissonRatio,
+) -> Strength {
+  Strength { compressive, tensile, friction, poisson }
+}
+
+pub fn read_cores(text: Str) -> List<CoreTest> {
+  parse_table<CoreRow>(text).rows.map(row => CoreTest {
+    top: row.top_tvd_m.units,
+    bottom: row.bottom_tvd_m.units,
+    strength: strength_of(row.ucs_mpa, row.tensile_mpa, row.friction_deg, row.poisson),
+  })
+}
+
 const past_old_end = "this goes beyond the end of the old path"
 
 // `old_end` is the old hole's length.
 pub fn read_old_cores(text: Str, old_end: Depth) -> List<OldTest> {
   given = parse_table<OldCoreRow>(text)
-  if given.rows.find_where(row => row.bottom_md_m.units > old_end) is some(index) {
-    fail given.bad_row(index, past_old_end)
-  }
-
+  given.refuse_any(past_old_end, row => row.bottom_md_m.units > old_end)
   given.rows.map(row => OldTest {
     depths: Run { top: row.top_md_m.units, bottom: row.bottom_md_m.units },
-    strength: Strength {
-      compressive: row.ucs_mpa,
-      tensile: row.tensile_mpa,
-      friction: row.friction_deg,
-      poisson: row.poisson,
-    },
+    strength: strength_of(row.ucs_mpa, row.tensile_mpa, row.friction_deg, row.poisson),
   })
 }
 
@@ -131,10 +129,10 @@ pub fn read_path(text: Str) -> Hole { hole_along(parse_table<PathRow>(text)) }
 // hole has some vertical thickness.
 pub fn read_old_path(text: Str) -> Hole {
   path = parse_table<PathRow>(text)
-  if path.rows.find_where(row => row.inclination_deg >= 90.0) is some(index) {
-    fail path.bad_row(index, "the old hole must be inclined at less than 90 degrees")
-  }
-
+  path.refuse_any(
+    "the old hole must be inclined at less than 90 degrees",
+    row => row.inclination_deg >= 90.0,
+  )
   hole_along(path)
 }
 

@@ -34,6 +34,19 @@ test "a bad value is refused with its line" {
     == "bottom_tvd_m: must be from 0 to 100000 m, on line 2"
 }
 
+test "both tables of cores give a test the same strength" {
+  row = "0,1,25,2,22,0.3"
+  expect read_old_cores(table_text(:old_cores, row), 100)[0].strength
+    == read_cores(table_text(:cores, row))[0].strength
+}
+
+test "a test with two bad cells is refused for the first, whatever order the columns are in" {
+  text = "ucs_mpa,top_tvd_m,top_md_m,bottom_tvd_m,bottom_md_m,tensile_mpa,friction_deg,poisson\n"
+    + "x,-1,-1,1,1,1,30,0.2"
+  expect refusal(() => read_cores(text)) == "ucs_mpa: must be a number, on line 2"
+  expect refusal(() => read_old_cores(text, 100)) == "ucs_mpa: must be a number, on line 2"
+}
+
 test "a row that contradicts itself or the first row is refused" {
   expect core_refusal("1,1,5,1,30,0.2") == "bottom_tvd_m must be deeper than top_tvd_m, on line 2"
   expect core_refusal("0,1,5") == "a row has a different number of cells than the header, on line 2"
