@@ -16,7 +16,8 @@ There are no open questions about the spec.
 6. Stresses and water pressures are never guessed beyond the depths that were given.
 7. A test only counts in the layer that it was taken from, and no part of one in a row with new depths
    is lost, however thin it becomes.
-8. No row of a table is silently lost inside another row's cell.
+8. No row of a table is silently lost inside another row's cell. The one known exception, a ditto mark
+   in the heading row, is among README.md's limits.
 9. A recommended density above what the least ground stress allows in its section's untested rock
    always carries a warning.
 
@@ -34,9 +35,6 @@ Ranges and sections:
   the water is judged in full if it's written with a flat top of 1 cm.
 - An interval ends at each edge of a test, at each new top and bottom in `--layers`, at each multiple
   of `--step`, and where its section's range runs out.
-- The recommended density, before `--mix`, is the one in the section's range that's nearest to water's
-  1000 kg/m3. A section with some untested rock is unknown, but still gets a density for its tested
-  intervals. One with no tested rock gets none.
 - A fluid that's known to let water in from untested rock is never recommended, even if that takes a
   lining.
 - Intervals that no density suits form a section of their own, and make the verdict unsafe. That
@@ -76,4 +74,3 @@ With `--layers`:
   - a top that isn't above its bottom, a pair with one blank, or a row with no depths
   - a name that's blank or has a line break, including Unicode's other line breaks
   - a test or a row that goes beyond the old path's end
-  - an old station inclined at 90 degrees or more
