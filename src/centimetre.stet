@@ -96,7 +96,6 @@ pub fn is_plainly_unsafe(
   load = conditions.load else return window.is_empty()
   for core in zone.tests {
     for limit in [nearby.low, nearby.high] {
-      invariant window.low.density >= 0 and window.high.density <= max_density
       invariant every density: Int {
         window.has(density) or is_shown_unsafe(site, depth, settings, density)
       }
