@@ -13,7 +13,7 @@ fn outline(site: Site, step: Step = 1000, settings: Settings = no_margin) -> Tex
     .join(", ")
 }
 
-test "intervals end at each layer, each step and the planned depth" {
+test "intervals end at each zone, each step and the planned depth" {
   site = upright_site(2507, [core(350, 1200, 30.0), core(1200, 1900, 60.0)])
   expect outline(site, step: 10)
     == "0-350 unknown, 350-1000 safe, 1000-1200 safe, 1200-1900 safe, 1900-2000 unknown, 2000-2507 unknown"
@@ -24,7 +24,7 @@ test "a gap of one centimetre between tests is unknown" {
   expect outline(site) == "0-555 safe, 555-556 unknown, 556-1000 safe"
 }
 
-test "a slanted hole meets a layer farther along" {
+test "a slanted hole meets a zone farther along" {
   top = Station { depth: 0, inclination: 60.0, azimuth: 90.0 }
   site = Site {
     ..upright_site(1, [core(100, 300, 30.0)]),

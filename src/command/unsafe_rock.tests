@@ -37,7 +37,7 @@ test "only the centimetres that no density suits are unsafe" with scenarios {
   })
 }
 
-test "a layer that no pressure holds is set apart from the safe rock round it" with scenarios {
+test "a seam that no pressure holds is set apart from the safe rock round it" with scenarios {
   with_site(() => {
     write_table(:cores, "0,2000,30,3,35,0.25\n200,210,0,0,0,0.25")
     write_table(:path, "0,45,130\n400,45,130")
